@@ -1,0 +1,14 @@
+# Notes
+
+## Open questions
+- **Which way do the rows run?** A row is taken to be one line of the map, so it has at most eight plots. If the crop's rows run down the length of the field, read "across rows" for "along rows" and the reverse. No number changes.
+- **Is the threshold for each direction, or for both together?** The spec reports them separately, so each is held to the threshold by itself. A scattered field can then raise a false alarm in one direction or the other up to twice as often. An analyst who wants one overall limit should halve the threshold.
+- **Should there be a third test, of both directions' pairs added together?** The spec names only the two, so there's none.
+
+## Rules that must always hold
+1. The odds are exact: every placement of the stressed plots is counted once, under the number of neighboring pairs that it really makes.
+2. The counted placements total exactly the number of ways to choose the stressed plots from the observed ones.
+3. An unobserved plot never counts as healthy, and never links the plots on either side of it.
+4. A pair along a row is never counted across rows or the reverse, and the end of a row or a column isn't a neighbor of the start of the next.
+5. Clustering is declared when the exact tail chance is at or below the threshold that I chose beforehand, and only then. Rounding never decides.
+6. A map that's malformed is refused, and never guessed at.
