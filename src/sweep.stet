@@ -1,0 +1,52 @@
+// Counts the placements of stressed plots on a strip by their pairs, without listing them.
+//
+// The sweep takes in one plot at a time. All that the next plot needs to know of a placement so far
+// is how many stressed plots and pairs it has, and whether its last plot is stressed, so placements
+// that agree on those are counted together.
+import big { Nat }
+import parallel
+import ./field { Plot }
+
+// The placements so far that have one number of stressed plots. Each list is indexed by the number
+// of pairs, and leaves off the zeros at its end.
+data Tally {
+  closed: List<Nat> = [],  // The last plot isn't stressed.
+  open: List<Nat> = [],    // The last plot is stressed, so the next can pair with it.
+}
+
+// Adds two lists of counts, after giving each placement in `second` some extra pairs.
+fn merged(first: [Nat], second: [Nat], extra_pairs: Size) -> List<Nat> {
+  zero = Nat.zero()
+  size = if second.is_empty() { first.size } else { max(first.size, second.size + extra_pairs) }
+  List.filled_by(size, pairs => {
+    (first.get(pairs) else zero).add(second.get(pairs - extra_pairs) else zero)
+  })
+}
+
+// Returns the tally for this many stressed plots, once `plot` has been taken in.
+fn next_tally(tallies: [Tally], stressed: Size, plot: Plot) -> Tally {
+  require stressed < tallies.size
+
+  closed = merged(tallies[stressed].closed, tallies[stressed].open, extra_pairs: 0)
+  if plot == :unobserved or stressed == 0 { return Tally { closed } }
+  one_fewer = tallies[stressed - 1]
+  Tally { closed, open: merged(one_fewer.closed, one_fewer.open, extra_pairs: 1) }
+}
+
+// Counts the ways to place this many stressed plots on the strip's observed plots. The result is
+// indexed by the number of pairs that they make, and there are no ways past its end.
+pub fn count_placements(strip: [Plot], stressed: Size) -> List<Nat> {
+  var tallies = List.filled(stressed + 1, Tally {})
+  tallies[0].closed.push(Nat.from_u64(1))
+  var plots_left = strip.count(plot => plot != :unobserved)
+  for plot in strip {
+    if plot != :unobserved { plots_left -= 1 }
+
+    // A placement is dropped once there are too few plots left for it to be finished.
+    tallies = parallel.filled_by(stressed + 1, placed => {
+      if placed + plots_left < stressed { Tally {} } else { next_tally(tallies, placed, plot) }
+    })
+  }
+
+  merged(tallies[stressed].closed, tallies[stressed].open, extra_pairs: 0)
+}
