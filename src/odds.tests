@@ -1,0 +1,48 @@
+import ./field
+import ./model
+
+fn threshold(written: Str) -> Threshold {
+  Threshold.read(written) else panic("the test's threshold is valid")
+}
+
+fn verdict(map: Str, direction: Direction, written: Str) -> Text {
+  odds = of(field.parse(map), direction, threshold(written))
+  "{odds.as_clustered}/{odds.total} {odds.is_clustered}"
+}
+
+test "a stripe is clustered in its own direction only" {
+  expect verdict("####\n....\n....", :along, "0.05") == "3/495 true"
+  expect verdict("####\n....\n....", :across, "0.05") == "495/495 false"
+}
+
+test "a chance that equals the threshold meets it" {
+  expect verdict("###\n...", :along, "0.1") == "2/20 true"
+  expect verdict("###\n...", :along, "0.09999999999999999999") == "2/20 false"
+}
+
+test "unobserved plots aren't evidence, as healthy ones would be" {
+  expect verdict("####\n????\n????", :along, "0.05") == "1/1 false"
+}
+
+test "a field with nothing to go on isn't clustered at any threshold" {
+  map = each("?", ".", "#", "..\n..", "##\n##", "??\n??")
+  expect verdict(map, each(Direction.all), "0.999999") == "1/1 false"
+}
+
+type Percent = Int where 1 <= it <= 99
+
+test "the odds and the verdict agree with trying every placement" (
+  small: model.SmallField,
+  direction: Direction,
+  percent: Percent,
+) {
+  surveyed = small.field()
+  pairs = model.pairs_among(model.positions(surveyed, plot => plot == :stressed), direction)
+  tried = model.pairs_of_each_placement(surveyed, direction)
+  as_clustered = tried.count(made => made >= pairs)
+
+  odds = of(surveyed, direction, threshold("{percent}/100"))
+  expect odds.pairs == pairs
+  expect "{odds.as_clustered}/{odds.total}" == "{as_clustered}/{tried.size}"
+  expect odds.is_clustered == (100 * as_clustered <= percent * tried.size)
+}
