@@ -3,13 +3,16 @@ import cli
 import io
 import system
 import ./field
+import ./report
+import ./threshold { Threshold }
 
 // Decides whether the stressed plots of a narrow field form patches.
 data Options {
-  map: cli.FileOrDash,  // a line for each row: . healthy, # stressed, ? unobserved
+  map: cli.FileOrDash,   // a line for each row: . healthy, # stressed, ? unobserved
+  threshold: Threshold,  // declare clustering at this chance or less, such as 0.05 or 1/20
 }
 
-Options is cli.Cli { map as "MAP" }
+Options is cli.Cli { map as "MAP", threshold as "-t --threshold CHANCE" }
 
 const bad_map: u8 = 1
 const unreadable: u8 = 2
@@ -27,7 +30,7 @@ fn main() -> u8 {
 
   text = map.utf8() else return report_error(bad_map, "the map isn't UTF-8 text")
   surveyed = field.parse(text) catch e { return report_error(bad_map, e.message()) }
-  output = field.Plot.all.map(kind => "{surveyed.count(kind)} {kind.name}\n").join("")
+  output = report.of(surveyed, options.threshold)
   io.with_stdout(print => print(output)) catch e {
     return report_error(output_lost, "the report is incomplete: {e}")
   }

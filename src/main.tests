@@ -1,7 +1,7 @@
 // These tests run the real main on a simulated machine.
 import server/scenarios { CommandResult, run_command, start_command, write_file }
 
-const small_map = "##.\n#?.\n"
+const small_map = "###\n.?.\n...\n"
 
 fn with_tool(scene: fn()) {
   scenarios.run(main, autostart: false, files: [("map", small_map)], scene)
@@ -13,9 +13,27 @@ fn refusal(exit_code: u8, message: Str) -> CommandResult {
 
 test "a map is read from a file or from standard input" with scenarios {
   with_tool(() => {
-    expected = CommandResult { stdout: "2 healthy\n3 stressed\n1 unobserved\n" }
-    expect run_command("map") == expected
-    expect run_command("-", input: small_map) == expected
+    from_file = run_command("--threshold 0.05 map")
+    expect from_file.exit_code == 0 and from_file.stderr == ""
+    expect from_file.stdout.contains("Along rows, 2 or more pairs: 2 in 56\n")
+    expect run_command("-t 0.05 -", input: small_map) == from_file
+  })
+}
+
+test "the threshold decides the verdict" with scenarios {
+  with_tool(() => {
+    expect run_command("-t 1/28 map").stdout.contains("Along rows: CLUSTERED\n")
+    expect run_command("-t 0.0357 map").stdout.contains("Along rows: no clustering shown\n")
+  })
+}
+
+test "no odds are shown until a valid threshold is chosen" with scenarios {
+  with_tool(() => {
+    expect run_command("map") == refusal(2, "--threshold is needed (see --help)")
+    expect run_command("-t 5 map") == refusal(
+      2,
+      "--threshold must be above 0 and below 1, written like 0.05 or 1/20 (see --help)",
+    )
   })
 }
 
@@ -28,21 +46,21 @@ test "a malformed map is refused, with its line" with scenarios {
       ("..\n.", "line 2: the row has 1 plot, but the first has 2"),
       (".\n\n.", "line 2: a blank line between rows: remove it, or write a row of ? for a gap"),
     )
-    expect run_command("-", input: map) == refusal(1, message)
+    expect run_command("-t 0.05 -", input: map) == refusal(1, message)
   })
 }
 
 test "a file that's missing or isn't text is refused" with scenarios {
   with_tool(() => {
-    expect run_command("lost") == refusal(2, "\"lost\": no such file or folder")
+    expect run_command("-t 0.05 lost") == refusal(2, "\"lost\": no such file or folder")
     write_file("photo", [0xff, 0xd8])
-    expect run_command("photo") == refusal(1, "the map isn't UTF-8 text")
+    expect run_command("-t 0.05 photo") == refusal(1, "the map isn't UTF-8 text")
   })
 }
 
 test "a reader that goes away ends the tool with 141" with scenarios {
   with_tool(() => {
-    process = start_command("map")
+    process = start_command("-t 0.05 map")
     process.close_output()
     expect process.wait_for_exit(1m) == 141
   })

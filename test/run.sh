@@ -19,14 +19,15 @@ expect_text() {
 }
 
 printf '##.\n#?.\n' > map
-expect_exit 0 "$PROGRAM" map
+expect_exit 0 "$PROGRAM" -t 0.05 map
 expect_text out '3 stressed'
+expect_text out 'Along rows, 1 or more pairs: 5 in 10'
 
 printf '.........\n' > wide
-expect_exit 1 "$PROGRAM" wide
+expect_exit 1 "$PROGRAM" -t 0.05 wide
 expect_text err 'the limit is 8'
 
-expect_exit 2 "$PROGRAM" missing
+expect_exit 2 "$PROGRAM" -t 0.05 missing
 expect_text err 'no such file or folder'
 
 expect_exit 0 "$PROGRAM" --help
