@@ -10,6 +10,7 @@ import ./threshold { Threshold }
 data Options {
   map: cli.FileOrDash,   // a line for each row: . healthy, # stressed, ? unobserved
   threshold: Threshold,  // declare clustering at this chance or less, such as 0.05 or 1/20
+  counts: Bool,          // also list how many placements make each number of pairs
 }
 
 Options is cli.Cli { map as "MAP", threshold as "-t --threshold CHANCE" }
@@ -30,7 +31,7 @@ fn main() -> u8 {
 
   text = map.utf8() else return report_error(bad_map, "the map isn't UTF-8 text")
   surveyed = field.parse(text) catch e { return report_error(bad_map, e.message()) }
-  output = report.of(surveyed, options.threshold)
+  output = report.of(surveyed, options.threshold, with_counts: options.counts)
   io.with_stdout(print => print(output)) catch e {
     return report_error(output_lost, "the report is incomplete: {e}")
   }

@@ -27,6 +27,13 @@ test "the threshold decides the verdict" with scenarios {
   })
 }
 
+test "the counts are listed on request" with scenarios {
+  with_tool(() => {
+    expect not run_command("-t 0.05 map").stdout.contains("Total")
+    expect run_command("-t 0.05 --counts map").stdout.ends_with("Total          56\n")
+  })
+}
+
 test "no odds are shown until a valid threshold is chosen" with scenarios {
   with_tool(() => {
     expect run_command("map") == refusal(2, "--threshold is needed (see --help)")

@@ -1,5 +1,6 @@
 // The report: the verdicts beside the marked map, and the exact odds below it.
 import big { Nat }
+import unicode
 import ./chance
 import ./drawing
 import ./field { Field, Plot }
@@ -55,15 +56,27 @@ fn exact_odds(findings: [Finding]) -> Text {
   text
 }
 
-pub fn of(field: Field, threshold: Threshold) -> Text {
+fn count_table(finding: Finding) -> Text {
+  odds = finding.odds
+  var rows: List<List<Text>> = [["Pairs", "Placements"]]
+  for pairs, count in odds.counts {
+    rows.push(["{pairs}", in_full(count), if pairs == odds.pairs { "<- this field" } else { "" }])
+  }
+
+  rows.push(["Total", in_full(odds.total)])
+  "{title(finding.direction)}:\n{unicode.format_table(rows, [:right, :right])}"
+}
+
+pub fn of(field: Field, threshold: Threshold, with_counts: Bool) -> Text {
   findings = Direction.all.map(direction => {
     Finding { direction, odds: odds.of(field, direction, threshold) }
   })
 
-  sections: List<Text> = [
+  var sections: List<Text> = [
     side_by_side(drawing.marked_map(field), summary(field, threshold, findings)),
     "{drawing.legend}\n",
     exact_odds(findings),
   ]
+  if with_counts { sections.append(findings.map(count_table)) }
   sections.join("\n")
 }

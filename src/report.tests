@@ -1,8 +1,8 @@
 import ./field
 
-fn report(map: Str, written: Str) -> Text {
+fn report(map: Str, written: Str, with_counts: Bool = false) -> Text {
   threshold = Threshold.read(written) else panic("the test's threshold is valid")
-  of(field.parse(map), threshold)
+  of(field.parse(map), threshold, with_counts)
 }
 
 test "the verdicts stand beside the map, and the exact odds below it" {
@@ -33,4 +33,24 @@ test "a map that's longer than the verdicts is drawn to its end" {
   expect text.contains("Across rows: CLUSTERED\n")
   expect text.contains("\n   |\n8  # . . .\n\n")
   expect text.contains("Across rows, 7 or more pairs: 4 in 10,518,300\n")
+}
+
+test "the counts follow the report, with their total and the field's own row marked" {
+  map = "###\n.?.\n..."
+  tables = """
+    Along rows:
+    Pairs  Placements
+        0          34
+        1          20
+        2           2  <- this field
+    Total          56
+
+    Across rows:
+    Pairs  Placements
+        0          34  <- this field
+        1          20
+        2           2
+    Total          56
+    """
+  expect report(map, "0.05", with_counts: true) == "{report(map, "0.05")}\n{tables}\n"
 }
