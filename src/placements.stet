@@ -33,3 +33,44 @@ pub spec fn markings(strip: [Plot]) -> [List<Plot>] {
 pub spec fn with_pairs(strip: [Plot], stressed: Int, pairs: Int) -> Int {
   markings(strip).count(marking => stressed_in(marking) == stressed and pairs_in(marking) == pairs)
 }
+
+// The number of placements of this many stressed plots that make at least this many pairs.
+pub spec fn with_at_least(strip: [Plot], stressed: Int, pairs: Int) -> Int {
+  markings(strip).count(marking => stressed_in(marking) == stressed and pairs_in(marking) >= pairs)
+}
+
+// The number of ways to choose some things from a set, by Pascal's rule.
+pub spec fn choose(from: Int, chosen: Int) -> Int {
+  if from <= 0 { Int(chosen == 0) } else { choose(from - 1, chosen) + choose(from - 1, chosen - 1) }
+}
+
+// There are as many placements as ways to choose the stressed plots from the observed ones.
+pub proof fn total_is_ways_to_choose(strip: [Plot], stressed: Int) {
+  claim with_at_least(strip, stressed, 0) == choose(observed_in(strip), stressed)
+
+  if strip.size > 0 {
+    before = strip[..strip.size - 1]
+    total_is_ways_to_choose(before, stressed)
+    total_is_ways_to_choose(before, stressed - 1)
+    stressed_counts_shift(markings(before), :healthy, stressed)
+    stressed_counts_shift(markings(before), :stressed, stressed)
+    stressed_counts_shift(markings(before), :unobserved, stressed)
+  }
+}
+
+proof fn stressed_counts_shift(listed: [List<Plot>], plot: Plot, stressed: Int) {
+  claim each_followed_by(listed, plot).count(marking => stressed_in(marking) == stressed)
+    == listed.count(marking => stressed_in(marking) == stressed - Int(plot == :stressed))
+}
+
+// The surveyed strip is among those that are counted, so its tail chance is never 0.
+pub proof fn is_own_marking(strip: [Plot]) {
+  claim markings(strip).has(strip)
+
+  if strip.last() is some(last) {
+    before = strip[..strip.size - 1]
+    is_own_marking(before)
+    prove strip == before + [last]
+    prove each_followed_by(markings(before), last).has(strip)
+  }
+}

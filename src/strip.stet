@@ -1,6 +1,7 @@
 // Lays a field out as one strip of plots for each direction, so that two plots are neighbors in
 // that direction just when they're next to each other in the strip.
 import ./field { Field, Plot }
+import ./placements { pairs_in }
 
 pub type Direction = along | across
 
@@ -30,6 +31,8 @@ pub fn of(field: Field, direction: Direction) -> List<Plot> {
 
 // Returns how many times a stressed plot comes straight after another.
 pub fn count_pairs(strip: [Plot]) -> Size {
+  claim result == pairs_in(strip)
+
   var pairs = 0
   for at in 1..strip.size {
     if strip[at - 1] == :stressed and strip[at] == :stressed { pairs += 1 }
