@@ -16,6 +16,10 @@ pub data Field { width: Width, rows: List<List<Plot>> }
 // Returns how many of the field's plots are of this kind.
 pub fn Field.count(self, kind: Plot) -> Int { @rows.sum(row => row.count(plot => plot == kind)) }
 
+pub spec fn Field.is_stressed(self, row: Int, column: Int) -> Bool {
+  0 <= row < @rows.size and 0 <= column < @width and @rows[row][column] == :stressed
+}
+
 pub type MapError =
   | no_plots
   | unknown_mark(line: Int, mark: Char)

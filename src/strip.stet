@@ -1,18 +1,59 @@
 // Lays a field out as one strip of plots for each direction, so that two plots are neighbors in
 // that direction just when they're next to each other in the strip.
 import ./field { Field, Plot }
-import ./placements { pairs_in }
+import ./placements { ends_stressed, observed_in, pairs_in, stressed_in }
+
+part proofs/strip
 
 pub type Direction = along | across
 
-fn column(field: Field, at: Int) -> List<Plot> {
-  require 0 <= at < field.width
+spec fn pairs_with_left(field: Field, row: Int, column: Int) -> Bool {
+  field.is_stressed(row, column) and field.is_stressed(row, column - 1)
+}
 
-  field.rows.map(row => row[at])
+spec fn pairs_with_above(field: Field, row: Int, column: Int) -> Bool {
+  field.is_stressed(row, column) and field.is_stressed(row - 1, column)
+}
+
+spec fn row_pairs(field: Field, row: Int) -> Int {
+  range_list(1, field.width).count(column => pairs_with_left(field, row, column))
+}
+
+spec fn column_pairs(field: Field, column: Int) -> Int {
+  range_list(1, field.rows.size).count(row => pairs_with_above(field, row, column))
+}
+
+// The pairs of stressed neighbors, by their places in the grid.
+pub spec fn grid_pairs(field: Field, direction: Direction) -> Int {
+  match direction {
+    :along => range_list(0, field.rows.size).sum(row => row_pairs(field, row))
+    :across => range_list(0, field.width).sum(column => column_pairs(field, column))
+  }
+}
+
+pub spec fn lines_of(field: Field, direction: Direction) -> [List<Plot>] {
+  match direction {
+    :along => field.rows
+    :across =>
+      range_list(0, field.width).map(at => field.rows.map(row => row.get(at) else :unobserved))
+  }
+}
+
+pub spec fn laid_out(lines: [List<Plot>]) -> [Plot] {
+  last = lines.last() else return []
+  laid_out(lines[..lines.size - 1]) + last + [:unobserved]
+}
+
+fn columns(field: Field) -> List<List<Plot>> {
+  claim result == lines_of(field, :across)
+
+  List.filled_by(field.width, at => field.rows.map(row => row[at]))
 }
 
 // Puts an unobserved plot after each line, so that its end isn't linked to the next one's start.
 fn joined(lines: [List<Plot>]) -> List<Plot> {
+  claim result == laid_out(lines)
+
   var strip = List<Plot>()
   for line in lines {
     strip.extend(line)
@@ -23,9 +64,19 @@ fn joined(lines: [List<Plot>]) -> List<Plot> {
 }
 
 pub fn of(field: Field, direction: Direction) -> List<Plot> {
+  claim result == laid_out(lines_of(field, direction))
+
+  // The strip has the field's plots, and no pair is lost or made up.
+  claim stressed_in(result) == field.rows.sum(row => stressed_in(row))
+  claim observed_in(result) == field.rows.sum(row => observed_in(row))
+  claim pairs_in(result) == grid_pairs(field, direction)
+
+  proof laying_out_keeps_totals(lines_of(field, direction))
+  proof columns_have_the_same_plots(field)
+  proof lines_have_the_grid_pairs(field, direction)
   match direction {
     :along => joined(field.rows)
-    :across => joined(List.filled_by(field.width, at => column(field, at)))
+    :across => joined(columns(field))
   }
 }
 
