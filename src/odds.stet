@@ -31,38 +31,60 @@ fn tail(counts: [Nat], least: Size) -> Nat {
   sum
 }
 
-fn of_strip(plots: [Plot], threshold: Threshold) -> Odds {
-  spec placed = stressed_in(plots)
-  claim result.pairs == pairs_in(plots)
+// The rule: the chance of at least as many pairs as these plots make is at or below the threshold.
+spec fn shows_clustering(plots: [Plot], threshold: Threshold) -> Bool {
+  stressed = stressed_in(plots)
+  threshold.covers(
+    with_at_least(plots, stressed, pairs_in(plots)),
+    choose(observed_in(plots), stressed),
+  )
+}
+
+pub fn of(field: Field, direction: Direction, threshold: Threshold) -> Odds {
+  spec surveyed = strip.laid_out(strip.lines_of(field, direction))
+  spec placed = field.rows.sum(row => stressed_in(row))
+  spec observed = field.rows.sum(row => observed_in(row))
+  claim result.pairs == strip.grid_pairs(field, direction)
   claim every made: Int {
-    count_at(result.counts, made) == with_pairs(plots, placed, made)
+    count_at(result.counts, made) == with_pairs(surveyed, placed, made)
   }
 
-  claim result.as_clustered.value() == with_at_least(plots, placed, pairs_in(plots))
+  claim result.as_clustered.value() == with_at_least(surveyed, placed, result.pairs)
   claim result.total.value() == result.counts.sum(count => count.value())
-  claim result.total.value() == choose(observed_in(plots), placed)
-  claim 0 < result.as_clustered.value() <= result.total.value()
-  claim result.is_clustered == is_declared(plots, placed, pairs_in(plots), threshold)
+  claim result.total.value() == choose(observed, placed)
+  claim result.is_clustered == shows_clustering(surveyed, threshold)
 
+  // The field is one of its own placements, so its chance is never 0.
+  claim 0 < result.as_clustered.value() <= result.total.value()
+
+  // Nobody is told of patches where no two stressed plots touch.
+  claim if result.is_clustered { result.pairs > 0 }
+
+  plots = strip.of(field, direction)
   stressed = plots.count(plot => plot == :stressed)
   pairs = strip.count_pairs(plots)
   counts = sweep.count_placements(plots, stressed)
-  as_clustered = tail(counts, pairs)
-  total = tail(counts, 0)
   proof counts_add_up_to_tail(counts, plots, stressed, pairs)
   proof counts_add_up_to_tail(counts, plots, stressed, 0)
   proof placements.total_is_ways_to_choose(plots, stressed)
   proof placements.is_own_marking(plots)
+
+  as_clustered = tail(counts, pairs)
+  total = tail(counts, 0)
   is_clustered = threshold.is_met_by(as_clustered, total)
   Odds { pairs, counts, as_clustered, total, is_clustered }
 }
 
-// The rule: the chance of at least this many pairs is at or below the threshold.
-spec fn is_declared(plots: [Plot], stressed: Int, pairs: Int, threshold: Threshold) -> Bool {
-  with_at_least(plots, stressed, pairs) * threshold.denominator.value()
-    <= threshold.numerator.value() * choose(observed_in(plots), stressed)
-}
+// If the stressed plots are scattered at random, the chance of a false alarm in a direction is at
+// or below the threshold.
+pub proof fn false_alarms_are_rare(plots: [Plot], stressed: Int, threshold: Threshold) {
+  spec alarms = markings(plots).count(marking => {
+    stressed_in(marking) == stressed and shows_clustering(marking, threshold)
+  })
 
-pub fn of(field: Field, direction: Direction, threshold: Threshold) -> Odds {
-  of_strip(strip.of(field, direction), threshold)
+  claim threshold.covers(alarms, choose(observed_in(plots), stressed))
+
+  markings_share_their_plots(plots)
+  placements.total_is_ways_to_choose(plots, stressed)
+  alarms_from(plots, stressed, threshold, 0)
 }

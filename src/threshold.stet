@@ -26,9 +26,13 @@ pub Threshold is Shown, FromText {
 
 fn whole_number(digits: Str) -> Nat? { Nat.parse_decimal(digits, system.no_limit) }
 
-// Returns true if a chance of `part` in `whole` is at or below the threshold.
+// A chance of `part` in `whole` is at or below the threshold.
+pub spec fn Threshold.covers(self, part: Int, whole: Int) -> Bool {
+  part * @denominator.value() <= @numerator.value() * whole
+}
+
 pub fn Threshold.is_met_by(self, part: Nat, whole: Nat) -> Bool {
-  claim result == (part.value() * @denominator.value() <= @numerator.value() * whole.value())
+  claim result == @covers(part.value(), whole.value())
 
   part.mul(@denominator).compare(@numerator.mul(whole)) <= 0
 }

@@ -36,3 +36,43 @@ proof fn counts_add_up_to_tail(counts: [Nat], plots: [Plot], stressed: Int, leas
     tail_splits(plots, stressed, least)
   }
 }
+
+// Whichever placement is surveyed, it's compared with the same ones.
+proof fn markings_share_their_plots(plots: [Plot]) {
+  claim every marking in markings(plots) {
+    markings(marking) == markings(plots)
+      and observed_in(marking) == observed_in(plots)
+      and pairs_in(marking) <= plots.size
+  }
+
+  if plots.size > 0 { markings_share_their_plots(plots[..plots.size - 1]) }
+}
+
+// The placements that raise an alarm all lie in the largest tail that meets the threshold.
+proof fn alarms_from(plots: [Plot], stressed: Int, threshold: Threshold, least: Int) {
+  spec total = choose(observed_in(plots), stressed)
+  spec alarms = markings(plots).count(marking => {
+    stressed_in(marking) == stressed
+      and pairs_in(marking) >= least
+      and shows_clustering(marking, threshold)
+  })
+
+  require total >= 0
+  decreases plots.size + 1 - least
+
+  claim threshold.covers(alarms, total)
+
+  markings_share_their_plots(plots)
+  if least > plots.size {
+    prove alarms == 0
+  } else if threshold.covers(with_at_least(plots, stressed, least), total) {
+    prove alarms <= with_at_least(plots, stressed, least)
+  } else {
+    alarms_from(plots, stressed, threshold, least + 1)
+    prove alarms == markings(plots).count(marking => {
+      stressed_in(marking) == stressed
+        and pairs_in(marking) >= least + 1
+        and shows_clustering(marking, threshold)
+    })
+  }
+}
