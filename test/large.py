@@ -1,0 +1,66 @@
+#!/usr/bin/env python3
+"""Runs the built program on fields far too large to list the placements of.
+
+The counts are checked by another method. Each unbroken stretch of plots has a closed formula, and
+the stretches are independent, so their polynomials multiply. To keep that quick, a placement is
+weighted by WEIGHT ** pairs modulo a prime, and the weighted totals are compared.
+"""
+import os
+import random
+import subprocess
+from math import comb
+
+PRIME = 2**61 - 1
+WEIGHT = 1_234_567_891_011
+
+
+def weighted_stretch(length, stressed):
+    if stressed == 0:
+        return 1
+    return sum(
+        comb(stressed - 1, runs - 1)
+        * comb(length - stressed + 1, runs)
+        * pow(WEIGHT, stressed - runs, PRIME)
+        for runs in range(1, stressed + 1)
+    ) % PRIME
+
+
+def weighted_total(lines, stressed):
+    totals = [1] + [0] * stressed
+    for stretch in "?".join(lines).split("?"):
+        weights = [weighted_stretch(len(stretch), n) for n in range(min(len(stretch), stressed) + 1)]
+        totals = [
+            sum(totals[placed - n] * weight for n, weight in enumerate(weights[: placed + 1])) % PRIME
+            for placed in range(stressed + 1)
+        ]
+    return totals[stressed]
+
+
+def check(height, stressed, unobserved):
+    healthy = 8 * height - stressed - unobserved
+    plots = list("#" * stressed + "?" * unobserved + "." * healthy)
+    random.Random(height).shuffle(plots)
+    rows = ["".join(plots[at : at + 8]) for at in range(0, len(plots), 8)]
+    columns = ["".join(column) for column in zip(*rows)]
+    command = [os.environ["PROGRAM"], "--threshold", "0.05", "--counts", "-"]
+    report = subprocess.check_output(command, input="\n".join(rows), text=True)
+
+    total = comb(stressed + healthy, stressed)
+    for title, lines in [("Along rows", rows), ("Across rows", columns)]:
+        table = report.split(f"\n{title}:\n")[1].split("Total")[0].splitlines()[1:]
+        counts = [int(line.split()[1].replace(",", "")) for line in table]
+        assert sum(counts) == total
+        weighted = sum(count * pow(WEIGHT, pairs, PRIME) for pairs, count in enumerate(counts))
+        assert weighted % PRIME == weighted_total(lines, stressed)
+
+        pairs = sum(a == b == "#" for line in lines for a, b in zip(line, line[1:]))
+        tail = sum(counts[pairs:])
+        assert f"{title}, {pairs} or more pairs: {tail:,} in {total:,}\n" in report
+        verdict = "CLUSTERED" if 20 * tail <= total else "no clustering shown"
+        assert f"{title}: {verdict}\n" in report
+
+
+check(height=150, stressed=150, unobserved=40)
+check(height=50, stressed=200, unobserved=0)
+check(height=50, stressed=380, unobserved=10)
+check(height=5000, stressed=10, unobserved=1000)
