@@ -84,7 +84,6 @@ pub proof fn false_alarms_are_rare(plots: [Plot], stressed: Int, threshold: Thre
 
   claim threshold.covers(alarms, choose(observed_in(plots), stressed))
 
-  markings_share_their_plots(plots)
   placements.total_is_ways_to_choose(plots, stressed)
   alarms_from(plots, stressed, threshold, 0)
 }

@@ -70,7 +70,5 @@ pub proof fn is_own_marking(strip: [Plot]) {
   if strip.last() is some(last) {
     before = strip[..strip.size - 1]
     is_own_marking(before)
-    prove strip == before + [last]
-    prove each_followed_by(markings(before), last).has(strip)
   }
 }

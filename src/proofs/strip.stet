@@ -21,23 +21,9 @@ proof fn laying_out_keeps_totals(lines: [List<Plot>]) {
   }
 }
 
-proof fn count_by_index(line: [Plot], passes: fn(Plot) -> Bool) {
-  claim line.count(passes)
-    == range_list(0, line.size).sum(at => Int(passes(line.get(at) else :unobserved)))
-
-  if line.size > 0 { count_by_index(line[..line.size - 1], passes) }
-}
-
 proof fn columns_count_the_same(field: Field, passes: fn(Plot) -> Bool) {
   claim lines_of(field, :across).sum(line => line.count(passes))
     == field.rows.sum(row => row.count(passes))
-
-  prove every row in field.rows {
-    row.count(passes)
-      == range_list(0, field.width).sum(at => Int(passes(row.get(at) else :unobserved)))
-  } by {
-    count_by_index(row, passes)
-  }
 
   sum_by_rows_or_columns(
     field.rows,
@@ -68,13 +54,6 @@ proof fn pairs_by_index(line: [Plot], is_pair: fn(Int) -> Bool) {
   if line.size > 0 { pairs_by_index(line[..line.size - 1], is_pair) }
 }
 
-proof fn pairs_by_line(lines: [List<Plot>], pairs: fn(Int) -> Int) {
-  require every at in 0..lines.size { pairs_in(lines[at]) == pairs(at) }
-  claim lines.sum(line => pairs_in(line)) == range_list(0, lines.size).sum(pairs)
-
-  if lines.size > 0 { pairs_by_line(lines[..lines.size - 1], pairs) }
-}
-
 proof fn lines_have_the_grid_pairs(field: Field, direction: Direction) {
   claim lines_of(field, direction).sum(line => pairs_in(line)) == grid_pairs(field, direction)
 
@@ -83,13 +62,9 @@ proof fn lines_have_the_grid_pairs(field: Field, direction: Direction) {
     prove every row in 0..field.rows.size { pairs_in(lines[row]) == row_pairs(field, row) } by {
       pairs_by_index(lines[row], at => pairs_with_left(field, row, at))
     }
-
-    pairs_by_line(lines, row => row_pairs(field, row))
   } else {
     prove every at in 0..field.width { pairs_in(lines[at]) == column_pairs(field, at) } by {
       pairs_by_index(lines[at], row => pairs_with_above(field, row, at))
     }
-
-    pairs_by_line(lines, at => column_pairs(field, at))
   }
 }
