@@ -12,3 +12,11 @@
 4. A pair along a row is never counted across rows or the reverse, and the end of a row or a column isn't a neighbor of the start of the next.
 5. Clustering is declared when the exact tail chance is at or below the threshold that I chose beforehand, and only then. Rounding never decides.
 6. A map that's malformed is refused, and never guessed at.
+
+## Other rules
+- Only plots that share a side are neighbors. Diagonal ones aren't.
+- Blank lines before and after the map are ignored. One between rows is refused, since it might mean a gap in the field.
+- Every row has the same number of plots, and a map has at least one row.
+- A field with no stressed plots, no healthy ones or no observed ones has one placement, so its chance is 1 and it isn't clustered.
+- The short form of a chance has up to four significant digits. It's rounded up, and then says "just under". Below 0.000001 it has an exponent.
+- `--counts` lists every number of pairs from 0 to the most that any placement makes.
