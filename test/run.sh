@@ -32,3 +32,9 @@ expect_text err 'no such file or folder'
 
 expect_exit 0 "$PROGRAM" --help
 expect_text out usage
+
+# A report that couldn't be written isn't passed off as a success.
+if [ -w /dev/full ]; then
+  expect_exit 3 sh -c '"$PROGRAM" -t 0.05 map > /dev/full'
+  expect_text err 'the report is incomplete'
+fi
