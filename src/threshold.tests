@@ -22,6 +22,8 @@ test "a threshold is above 0 and below 1" {
 test "anything else is refused" {
   expect as_fraction(each("", ".", "0.", "-0.05", "0,05", "5%", "1e-3", "1/", "/2", "1/2/3"))
     is none
+  expect as_fraction(each(" 0.05", "0.05\n", "00.5", "0.0.5", "+1/2", "1 /2", "0.5/2", "0.٥"))
+    is none
 }
 
 test "a tie meets the threshold, and the least excess doesn't" {
