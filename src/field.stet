@@ -1,4 +1,7 @@
 // A surveyed field, and the map that the analyst writes it as.
+import ./map_format {
+  has_only_marks, has_stray, is_allowed, is_true_of, is_well_formed, plots_of, plots_on, rows_on,
+}
 
 const max_width = 8
 
@@ -41,8 +44,18 @@ pub fn MapError.message(self) -> Text {
 }
 
 fn parse_row(text: Str, line: Int) -> List<Plot> {
+  claim succeeds == has_only_marks(text)
+  claim if succeeds { result == plots_on(text) }
+  claim if fails error {
+    error is :unknown_mark(named, mark) and named == line and has_stray(text, mark)
+  }
+
   var row = List<Plot>()
   for mark in text.chars {
+    invariant row + plots_of(_rest.chars.remaining()) == plots_on(text)
+    invariant has_only_marks(text) == every later in _rest.chars { is_allowed(later) }
+    invariant every later in _rest.chars { text.chars.remaining().has(later) }
+
     if mark is ' ' | '\t' { continue }
     plot =
       Plot.all.first_where(kind => kind.mark == mark) else fail MapError.unknown_mark(line, mark)
@@ -54,12 +67,31 @@ fn parse_row(text: Str, line: Int) -> List<Plot> {
 
 // Reads a map that has a line for each row, and a mark for each plot.
 pub fn parse(map: Str) -> Field {
+  claim succeeds == is_well_formed(map.lines())
+  claim if succeeds { result.rows == rows_on(map.lines()) }
+  claim if fails error { is_true_of(error, map.lines()) }
+
+  lines = map.lines()
   var rows = List<List<Plot>>(), blank_line: Int? = none
-  for index, text in map.lines() {
+  spec var start = 0
+  for index, text in lines {
+    invariant rows == rows_on(lines[..index])
+    invariant every at in 0..index { has_only_marks(lines[at]) and plots_on(lines[at]).size <= 8 }
+    invariant 0 <= start and start + rows.size <= index
+    invariant (blank_line is none) == (start + rows.size == index)
+    invariant if blank_line is some(blank) { blank == start + rows.size + 1 }
+    invariant if rows.is_empty() { start == index }
+    invariant every at in 0..index {
+      plots_on(lines[at]).size == if start <= at < start + rows.size { rows[0].size } else { 0 }
+    }
+
+    invariant every row in rows { 0 < row.size == rows[0].size }
+
     line = index + 1
     row = parse_row(text, line)
     if row.is_empty() {
       if not rows.is_empty() and blank_line is none { blank_line = line }
+      spec start += Int(rows.is_empty())
       continue
     }
 

@@ -30,3 +30,26 @@ test "any field reads back from its map" (width: Width, plots: List<[Plot; 8]>) 
   map = rows.map(row => row.map(plot => "{plot.mark}").join("")).join("\n")
   expect parse(map) == Field { width, rows }
 }
+
+// A second reading of the format, by text alone. Returns the rows' marks, or none for a bad map.
+fn marks_by_row(map: Str) -> List<Text>? {
+  packed = map.replace("\r\n", "\n").replace(" ", "")
+  rows = packed.trim_chars("\n").split('\n').map(row => "{row}")
+  is_valid = rows.all(row => row.size == rows[0].size and row.bytes.all(mark => ".#?".has(mark)))
+  if is_valid and 1 <= rows[0].size <= 8 { rows } else { none }
+}
+
+fn parsed_marks(map: Str) -> List<Text>? {
+  surveyed = parse(map) catch _ { return none }
+  surveyed.rows.map(row => row.map(plot => "{plot.mark}").join(""))
+}
+
+test "every short text is read or refused as a second reading has it" {
+  pieces = ["#", "?", "....", " ", "\n", "\r", "x"]
+  for size in 0..=6 {
+    for choice in 0..pieces.size.pow(size) {
+      map = List.filled_by(size, at => pieces[choice / pieces.size.pow(at) % pieces.size]).join("")
+      expect (map, parsed_marks(map)) == (map, marks_by_row(map))
+    }
+  }
+}

@@ -1,0 +1,65 @@
+// What a map says, and when it's well formed. These definitions never run. They spell out the marks
+// and the widest row for themselves, so that a slip in the reader's table or limit is caught.
+import ./field { MapError, Plot }
+
+pub spec fn is_allowed(mark: Char) -> Bool { mark is '.' | '#' | '?' | ' ' | '\t' }
+
+spec fn plots_of_mark(mark: Char) -> [Plot] {
+  match mark {
+    '.' => [:healthy]
+    '#' => [:stressed]
+    '?' => [:unobserved]
+    else => []
+  }
+}
+
+pub spec fn plots_of(marks: [Char]) -> [Plot] { marks.flat_map(mark => plots_of_mark(mark)) }
+
+pub spec fn plots_on(line: Str) -> [Plot] { plots_of(line.chars.remaining()) }
+
+pub spec fn has_only_marks(line: Str) -> Bool {
+  every mark in line.chars { is_allowed(mark) }
+}
+
+pub spec fn is_row(line: Str) -> Bool { plots_on(line).size > 0 }
+
+pub spec fn rows_on(lines: [Str]) -> [List<Plot>] {
+  lines.filter(line => is_row(line)).map(line => plots_on(line))
+}
+
+// The rows are of one width, and every line between two rows is a row.
+pub spec fn is_one_block(lines: [Str]) -> Bool {
+  every first in 0..lines.size, last in first..lines.size {
+    if is_row(lines[first]) and is_row(lines[last]) {
+      every at in first..=last { plots_on(lines[at]).size == plots_on(lines[first]).size }
+    }
+  }
+}
+
+pub spec fn is_well_formed(lines: [Str]) -> Bool {
+  (any line in lines { is_row(line) })
+    and (every line in lines { has_only_marks(line) and plots_on(line).size <= 8 })
+    and is_one_block(lines)
+}
+
+pub spec fn has_stray(line: Str, mark: Char) -> Bool {
+  line.chars.remaining().has(mark) and not is_allowed(mark)
+}
+
+// The map really has this fault, on the line that the error names. Lines are numbered from 1.
+pub spec fn is_true_of(error: MapError, lines: [Str]) -> Bool {
+  match error {
+    :no_plots => not any text in lines { is_row(text) }
+    :unknown_mark(line, mark) => lines.get(line - 1) is some(text) and has_stray(text, mark)
+    :too_wide(line, plots) => lines.get(line - 1) is some(text) and plots_on(text).size == plots > 8
+    :uneven(line, plots, width) => lines.get(line - 1) is some(text)
+      and plots_on(text).size == plots
+      and rows_on(lines).first() is some(first)
+      and first.size == width
+      and plots != width
+    :blank_line(line) => lines.get(line - 1) is some(text)
+      and not is_row(text)
+      and (any above in 0..line - 1 { is_row(lines[above]) })
+      and any below in line..lines.size { is_row(lines[below]) }
+  }
+}
