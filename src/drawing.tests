@@ -25,3 +25,30 @@ test "the map has one link for each pair" (small: model.SmallField) {
   expect drawn.count("-") == model.pairs_among(stressed, :along)
   expect drawn.count("|") == model.pairs_among(stressed, :across)
 }
+
+test "each plot and link stands under its column's number, and nothing else is drawn" (
+  width: field.Width,
+  plots: List<[Plot; 8]>,
+) {
+  if plots.is_empty() { return }
+  rows = plots.map(row => copy row[..width])
+  surveyed = Field { width, rows }
+  lines = marked_map(surveyed)
+  columns =
+    List.filled_by(width, at => lines[0].bytes.find(u8('1' + at)) else panic("it's numbered"))
+  stressed = model.positions(surveyed, plot => plot == :stressed)
+
+  var expected = List.filled(2 * rows.size, List.filled(lines[0].size, u8(' ')))
+  for column, over in columns { expected[0][over] = u8('1' + column) }
+  for (row, column) in model.positions(surveyed, _ => true) {
+    (down, over) = (2 * row + 1, columns[column])
+    number = "{row + 1}  "
+    for at, byte in number.bytes { expected[down][columns[0] - number.size + at] = byte }
+    expected[down][over] = ".#?"[Int(rows[row][column])]
+    if not stressed.has((row, column)) { continue }
+    if stressed.has((row, column + 1)) { expected[down][over + 1] = '-' }
+    if stressed.has((row + 1, column)) { expected[down + 1][over] = '|' }
+  }
+
+  expect lines == expected.map(line => line.utf8_lossy())
+}

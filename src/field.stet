@@ -23,6 +23,10 @@ pub spec fn Field.is_stressed(self, row: Int, column: Int) -> Bool {
   0 <= row < @rows.size and 0 <= column < @width and @rows[row][column] == :stressed
 }
 
+pub spec fn Field.is_healthy(self, row: Int, column: Int) -> Bool {
+  0 <= row < @rows.size and 0 <= column < @width and @rows[row][column] == :healthy
+}
+
 pub type MapError =
   | no_plots
   | unknown_mark(line: Int, mark: Char)
