@@ -1,4 +1,5 @@
 import ./field
+import ./model
 
 fn report(map: Str, written: Str, with_counts: Bool = false) -> Text {
   threshold = Threshold.read(written) else panic("the test's threshold is valid")
@@ -53,4 +54,73 @@ test "the counts follow the report, with their total and the field's own row mar
     Total          56
     """
   expect report(map, "0.05", with_counts: true) == "{report(map, "0.05")}\n{tables}\n"
+}
+
+test "each direction's table has its own counts, and its own row marked" {
+  map = "##..\n.#..\n.#?.\n....\n...."
+  tables = """
+    Along rows:
+    Pairs  Placements
+        0       2,302
+        1       1,384  <- this field
+        2         186
+        3           4
+    Total       3,876
+
+    Across rows:
+    Pairs  Placements
+        0       2,192
+        1       1,470
+        2         208  <- this field
+        3           6
+    Total       3,876
+    """
+  expect report(map, "0.05", with_counts: true) == "{report(map, "0.05")}\n{tables}\n"
+}
+
+// Returns the lines that follow the first one that ends with `heading`.
+fn lines_after(text: Str, heading: Str) -> List<Str> {
+  (text.cut_text("{heading}\n").1 else panic("the report has no \"{heading}\"")).lines()
+}
+
+// Checks all that the report says of one direction against trying every placement.
+fn check_direction(text: Str, surveyed: Field, direction: Direction, limit: (Int, Int)) {
+  name = if direction == :along { "Along rows" } else { "Across rows" }
+  pairs = model.pairs_among(model.positions(surveyed, plot => plot == :stressed), direction)
+  tried = model.pairs_of_each_placement(surveyed, direction)
+  tail = tried.count(made => made >= pairs)
+
+  verdict = if tail * limit.1 <= limit.0 * tried.size { "CLUSTERED" } else { "no clustering shown" }
+  short = chance.describe(Nat.from_u64(u64(tail)), Nat.from_u64(u64(tried.size)))
+  expect text.count("{name}: ") == 1
+  beside = lines_after(text, "{name}: {verdict}")
+  expect beside[0].ends_with("  Stressed pairs: {pairs}")
+  expect beside[1].ends_with("  Chance of {pairs} or more: {short}")
+  expect text.contains("\n  {name}, {pairs} or more pairs: {tail} in {tried.size}\n")
+
+  var rows: List<Text> = ["Pairs Placements"]
+  for listed in 0..=(tried.max() else panic("a field is one of its own placements")) {
+    note = if listed == pairs { " <- this field" } else { "" }
+    rows.push("{listed} {tried.count(made => made == listed)}{note}")
+  }
+
+  rows.push("Total {tried.size}")
+  shown = lines_after(text, "\n{name}:").first_items(rows.size)
+  expect shown.map(line => line.words().list().join(" ")) == rows
+}
+
+test "each verdict, chance and table is its own direction's" (small: model.SmallField) {
+  surveyed = small.field()
+  map = surveyed.rows.map(row => row.map(plot => "{plot.mark}").join("")).join("\n")
+  for limit in [(1, 20), (1, 5), (1, 2), (99, 100)] {
+    text = report(map, "{limit.0}/{limit.1}", with_counts: true)
+    for direction in Direction.all { check_direction(text, surveyed, direction, limit) }
+  }
+}
+
+test "the same holds for every field of two rows of three" {
+  marks = List.filled_by(6, _ => each(".", "#", "?")).join("")
+  map = "{marks[..3]}\n{marks[3..]}"
+  text = report(map, "1/3", with_counts: true)
+  for direction in Direction.all { check_direction(text, field.parse(map), direction, (1, 3)) }
 }
