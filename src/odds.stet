@@ -49,6 +49,9 @@ pub fn of(field: Field, direction: Direction, threshold: Threshold) -> Odds {
     count_at(result.counts, made) == with_pairs(surveyed, placed, made)
   }
 
+  // The counts end at the most pairs that any placement makes.
+  claim with_pairs(surveyed, placed, result.counts.size - 1) > 0
+
   claim result.as_clustered.value() == with_at_least(surveyed, placed, result.pairs)
   claim result.total.value() == result.counts.sum(count => count.value())
   claim result.total.value() == choose(observed, placed)

@@ -17,6 +17,10 @@ pub spec fn count_at(counts: [Nat], pairs: Int) -> Int {
   if 0 <= pairs < counts.size { counts[pairs].value() } else { 0 }
 }
 
+pub spec fn is_trimmed(counts: [Nat]) -> Bool {
+  counts.size == 0 or counts[counts.size - 1].value() > 0
+}
+
 // The placements so far that have one number of stressed plots. Each list is indexed by the number
 // of pairs.
 data Tally {
@@ -29,6 +33,8 @@ fn merged(first: [Nat], second: [Nat], extra_pairs: Size) -> List<Nat> {
   claim every pairs: Int {
     count_at(result, pairs) == count_at(first, pairs) + count_at(second, pairs - extra_pairs)
   }
+
+  claim if is_trimmed(first) and is_trimmed(second) { is_trimmed(result) }
 
   zero = Nat.zero()
   size = if second.is_empty() { first.size } else { max(first.size, second.size + extra_pairs) }
@@ -69,6 +75,8 @@ pub fn count_placements(strip: [Plot], stressed: Size) -> List<Nat> {
   claim every pairs: Int {
     count_at(result, pairs) == with_pairs(strip, stressed, pairs)
   }
+
+  claim is_trimmed(result)
 
   var tallies = List.filled(stressed + 1, Tally {})
   tallies[0].closed.push(Nat.from_u64(1))

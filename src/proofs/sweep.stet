@@ -11,7 +11,7 @@ spec fn matching(listed: [List<Plot>], stressed: Int, pairs: Int, is_open: Bool)
 }
 
 spec fn is_tally_of(tally: Tally, swept: [Plot], stressed: Int) -> Bool {
-  every pairs: Int {
+  is_trimmed(tally.closed) and is_trimmed(tally.open) and every pairs: Int {
     count_at(tally.closed, pairs) == matching(markings(swept), stressed, pairs, false)
       and count_at(tally.open, pairs) == matching(markings(swept), stressed, pairs, true)
   }
