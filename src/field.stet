@@ -17,7 +17,13 @@ pub data Field { width: Width, rows: List<List<Plot>> }
   where every row in rows { row.size == width }
 
 // Returns how many of the field's plots are of this kind.
-pub fn Field.count(self, kind: Plot) -> Int { @rows.sum(row => row.count(plot => plot == kind)) }
+pub fn Field.count(self, kind: Plot) -> Int {
+  claim result == @number_of(kind)
+
+  @rows.sum(row => row.count(plot => plot == kind))
+}
+
+pub spec fn Field.number_of(self, kind: Plot) -> Int { @rows.sum(row => row.count_of(kind)) }
 
 pub spec fn Field.is_stressed(self, row: Int, column: Int) -> Bool {
   0 <= row < @rows.size and 0 <= column < @width and @rows[row][column] == :stressed
