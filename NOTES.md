@@ -18,5 +18,6 @@
 - Blank lines before and after the map are ignored. One between rows is refused, since it might mean a gap in the field.
 - Every row has the same number of plots, and a map has at least one row.
 - A field with no stressed plots, no healthy ones or no observed ones has one placement, so its chance is 1 and it isn't clustered.
+- If `--threshold` is given twice, the last one is used, and the report shows it.
 - The short form of a chance has up to four significant digits. It's rounded up, and then says "just under". Below 0.000001 it has an exponent.
 - `--counts` lists every number of pairs from 0 to the most that any placement makes.

@@ -3,7 +3,9 @@ import cli
 import io
 import system
 import ./field
+import ./map_format { is_well_formed, rows_on }
 import ./report
+import ./report_format { is_report_of }
 import ./threshold { Threshold }
 
 // Decides whether the stressed plots of a narrow field form patches.
@@ -23,11 +25,20 @@ fn report_error(exit_code: u8, message: Str) -> u8 {
   io.report(exit_code, "patches: {system.unquoted_line(message)}")
 }
 
-fn main() -> u8 {
-  options = cli.read<Options>("patches") catch e { return cli.report(e) }
-  map = io.reader_or_stdin(options.map.path()).read_all() catch e {
-    return report_error(unreadable, "{e}")
+// Prints the report on this map, or refuses it.
+fn answer(map: [u8], options: Options) -> u8 {
+  claim if map.utf8() is some(text) and is_well_formed(text.lines()) {
+    result == output_lost
+      or result == 0 and any surveyed: field.Field {
+        surveyed.rows == rows_on(text.lines())
+          and io.printed() is some(output)
+          and is_report_of(output, surveyed, options.threshold, options.counts)
+      }
+  } else {
+    result == bad_map and io.printed() == ""
   }
+
+  claim if result == output_lost { io.with_stdout failed _ }
 
   text = map.utf8() else return report_error(bad_map, "the map isn't UTF-8 text")
   surveyed = field.parse(text) catch e { return report_error(bad_map, e.message()) }
@@ -37,4 +48,28 @@ fn main() -> u8 {
   }
 
   0
+}
+
+fn main() -> u8 {
+  // The one answer is for the options that were given and the map that was read.
+  claim before answer(map, options) {
+    (any cli.read<Options>(_, _, _, _, _) returned given { identical(given, options) })
+      and any io.Reader.read_all(_, _) returned contents { contents == map }
+  }
+
+  claim before io.reader_or_stdin(path) {
+    any cli.read<Options>(_, _, _, _, _) returned given { identical(path, given.map.path()) }
+  }
+
+  claim answer.calls.size <= 1
+  claim every answer(_, _) returned code { result == code }
+  claim after io.Reader.read_all(_, _) returned _ { answer called }
+  claim never uses Stdout except [answer, cli.read, cli.report]
+
+  options = cli.read<Options>("patches") catch e { return cli.report(e) }
+  map = io.reader_or_stdin(options.map.path()).read_all() catch e {
+    return report_error(unreadable, "{e}")
+  }
+
+  answer(map, options)
 }

@@ -44,6 +44,13 @@ test "no odds are shown until a valid threshold is chosen" with scenarios {
   })
 }
 
+test "the threshold that's shown is the one that decides, even if two are given" with scenarios {
+  with_tool(() => {
+    expect run_command("-t 0.5 -t 0.01 map") == run_command("-t 0.01 map")
+    expect run_command("-t 0.01 -t .50 map").stdout.contains("Threshold: .50 for each direction\n")
+  })
+}
+
 test "a malformed map is refused, with its line" with scenarios {
   with_tool(() => {
     (map, message) = each(
