@@ -63,6 +63,37 @@ proof fn stressed_counts_shift(listed: [List<Plot>], plot: Plot, stressed: Int) 
     == listed.count(marking => stressed_in(marking) == stressed - Int(plot == :stressed))
 }
 
+// The marking has the strip's unobserved plots, and no others.
+spec fn has_same_gaps(marking: [Plot], strip: [Plot]) -> Bool {
+  marking.size == strip.size
+    and every at in 0..strip.size { (marking[at] == :unobserved) == (strip[at] == :unobserved) }
+}
+
+// No placement is missed or listed twice, and none makes an unobserved plot healthy or stressed.
+pub proof fn each_marking_is_listed_once(strip: [Plot], marking: [Plot]) {
+  claim markings(strip).count(listed => listed == marking) == Int(has_same_gaps(marking, strip))
+
+  if strip.size > 0 {
+    before = strip[..strip.size - 1]
+    if marking.size > 0 {
+      each_marking_is_listed_once(before, marking[..marking.size - 1])
+    }
+
+    copies_after_one_more(markings(before), :healthy, marking)
+    copies_after_one_more(markings(before), :stressed, marking)
+    copies_after_one_more(markings(before), :unobserved, marking)
+  }
+}
+
+proof fn copies_after_one_more(shorter: [List<Plot>], plot: Plot, marking: [Plot]) {
+  claim each_followed_by(shorter, plot).count(listed => listed == marking)
+    == if marking.last() == some(plot) {
+      shorter.count(listed => listed == marking[..marking.size - 1])
+    } else {
+      0
+    }
+}
+
 // The surveyed strip is among those that are counted, so its tail chance is never 0.
 pub proof fn is_own_marking(strip: [Plot]) {
   claim markings(strip).has(strip)
