@@ -7,7 +7,9 @@ weighted by WEIGHT ** pairs modulo a prime, and the weighted totals are compared
 """
 import os
 import random
+import re
 import subprocess
+from fractions import Fraction
 from math import comb
 
 PRIME = 2**61 - 1
@@ -36,15 +38,25 @@ def weighted_total(lines, stressed):
     return totals[stressed]
 
 
-def check(height, stressed, unobserved):
+def run(rows, threshold):
+    command = [os.environ["PROGRAM"], "--threshold", threshold, "--counts", "-"]
+    return subprocess.check_output(command, input="\n".join(rows), text=True)
+
+
+def scattered(height, stressed, unobserved):
     healthy = 8 * height - stressed - unobserved
     plots = list("#" * stressed + "?" * unobserved + "." * healthy)
     random.Random(height).shuffle(plots)
-    rows = ["".join(plots[at : at + 8]) for at in range(0, len(plots), 8)]
-    columns = ["".join(column) for column in zip(*rows)]
-    command = [os.environ["PROGRAM"], "--threshold", "0.05", "--counts", "-"]
-    report = subprocess.check_output(command, input="\n".join(rows), text=True)
+    return ["".join(plots[at : at + 8]) for at in range(0, len(plots), 8)]
 
+
+def check(rows):
+    """Returns the exact chance in each direction."""
+    stressed, healthy = ("".join(rows).count(mark) for mark in "#.")
+    columns = ["".join(column) for column in zip(*rows)]
+    report = run(rows, "0.05")
+
+    chances = {}
     total = comb(stressed + healthy, stressed)
     for title, lines in [("Along rows", rows), ("Across rows", columns)]:
         table = report.split(f"\n{title}:\n")[1].split("Total")[0].splitlines()[1:]
@@ -59,8 +71,22 @@ def check(height, stressed, unobserved):
         verdict = "CLUSTERED" if 20 * tail <= total else "no clustering shown"
         assert f"{title}: {verdict}\n" in report
 
+        chance = chances[title] = Fraction(tail, total)
+        beside = report.split(f"{title}: {verdict}\n")[1].splitlines()[1]
+        words, short = re.search(f"Chance of {pairs} or more: (just under )?(.+)", beside).groups()
+        assert chance <= Fraction(short) < chance * Fraction(1001, 1000)
+        assert bool(words) == (Fraction(short) != chance)
+    return chances
 
-check(height=150, stressed=150, unobserved=40)
-check(height=50, stressed=200, unobserved=0)
-check(height=50, stressed=380, unobserved=10)
-check(height=5000, stressed=10, unobserved=1000)
+
+check(scattered(height=150, stressed=150, unobserved=40))
+check(scattered(height=50, stressed=200, unobserved=0))
+check(scattered(height=50, stressed=380, unobserved=10))
+check(scattered(height=5000, stressed=10, unobserved=1000))
+
+# A patch has a tiny chance. A threshold of just that is met, and one a hair below it isn't.
+patch = ["........"] * 30 + [".####?#."] * 15 + ["...?...."] * 30
+for title, chance in check(patch).items():
+    assert f"{title}: CLUSTERED\n" in run(patch, str(chance))
+    below = chance * (1 - Fraction(1, 10**400))
+    assert f"{title}: no clustering shown\n" in run(patch, str(below))
