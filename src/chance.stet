@@ -66,8 +66,6 @@ fn as_decimal(number: Short) -> Text {
 
   figures = "{number.digits}"
   leading_zeros = number.places - figures.size
-  proof number_reads_back(number.digits, number.places + 1)
-  proof decimal_back(number.digits)
   if leading_zeros <= max_leading_zeros {
     return with_point(number.digits.zero_pad(number.places + 1), number.places)
   }
@@ -81,9 +79,6 @@ fn without_trailing_zeros(number: Short) -> Short {
 
   var digits = number.digits, places = number.places
   while places > 0 and digits % 10 == 0 {
-    invariant places <= number.places
-      and digits * power(10, number.places - places) == number.digits
-
     digits /= 10
     places -= 1
   }

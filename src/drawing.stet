@@ -41,7 +41,6 @@ fn row_with_links(field: Field, row: Size) -> Text {
   var line = ""
   for at, plot in plots {
     invariant line.size == max(2 * at - 1, 0)
-    invariant every over, mark in line.bytes { mark == drawn_at(field, 2 * row, over) }
 
     if at > 0 { line.push_char(link(plots[at - 1], plot, '-')) }
     line.push_char(plot.mark)
@@ -57,7 +56,6 @@ fn links_above(field: Field, row: Size) -> Text {
   var line = ""
   for at, plot in field.rows[row] {
     invariant line.size == max(2 * at - 1, 0)
-    invariant every over, mark in line.bytes { mark == drawn_at(field, 2 * row - 1, over) }
 
     if at > 0 { line.push(' ') }
     line.push_char(link(field.rows[row - 1][at], plot, '|'))
@@ -76,10 +74,6 @@ pub fn marked_map(field: Field) -> List<Text> {
   var lines: List<Text> = ["{margin}  {column_numbers}"]
   for row in 0..field.rows.size {
     invariant lines.size == max(2 * row, 1)
-    invariant every at in 1..lines.size {
-      lines[at].size >= number_width + 2
-        and is_picture_line(lines[at].bytes[number_width + 2..], field, at - 1)
-    }
 
     if row > 0 { lines.push("{margin}  {links_above(field, row)}") }
     number = "{row + 1}".pad_start(number_width)

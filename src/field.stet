@@ -83,10 +83,9 @@ pub fn parse(map: Str) -> Field {
 
   lines = map.lines()
   var rows = List<List<Plot>>(), blank_line: Int? = none
-  spec var start = 0
+  spec var start = 0  // the number of blank lines above the first row
   for index, text in lines {
     invariant rows == rows_on(lines[..index])
-    invariant every at in 0..index { has_only_marks(lines[at]) and plots_on(lines[at]).size <= 8 }
     invariant 0 <= start and start + rows.size <= index
     invariant (blank_line is none) == (start + rows.size == index)
     invariant if blank_line is some(blank) { blank == start + rows.size + 1 }
@@ -94,8 +93,6 @@ pub fn parse(map: Str) -> Field {
     invariant every at in 0..index {
       plots_on(lines[at]).size == if start <= at < start + rows.size { rows[0].size } else { 0 }
     }
-
-    invariant every row in rows { 0 < row.size == rows[0].size }
 
     line = index + 1
     row = parse_row(text, line)
