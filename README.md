@@ -39,14 +39,35 @@ A field can be any length, but the time grows with about the square of its plots
 
 ## What's proved
 
-These hold for every field and threshold, whenever the counting finishes. The claims are in src/odds.stet and src/strip.stet, and src/placements.stet defines their terms.
+These hold for every map and threshold, whenever the run finishes. The proofs go from the map's bytes and the threshold's text to the bytes that are printed.
 
+**Reading** (src/threshold.stet, and src/field.stet in the terms of src/map_format.stet)
+- The threshold is exactly the number that was written. Every decimal or fraction between 0 and 1 that's written like `0.05`, `.05` or `1/20` is accepted, and nothing else.
+- A map is accepted just when it's well formed: it has only the three marks, spaces and tabs, and at least one row, its rows have the same number of plots and at most eight, and no blank line comes between them. The field then has just the plots that were written, each in its place.
+- When a map is refused for one of those, it has that fault, on the line that was found.
+
+**The odds** (src/odds.stet and src/strip.stet, in the terms of src/placements.stet)
 - The pairs found are the stressed plots that are side by side in a row, or one above the other in a column. Nothing links through an unobserved plot or around an edge.
-- Each count, and the tail, is what listing every placement on the observed plots would give.
+- Each count, and the tail, is what listing every placement on the observed plots would give. That list has each placement once, and never makes an unobserved plot healthy or stressed.
 - The counts total exactly the number of ways to choose the stressed plots from the observed ones.
 - Clustering is declared when the exact tail chance is at or below the threshold, and only then.
 - It's never declared in a direction that has no pairs. If the stressed plots are placed at random, the chance of a false alarm in one direction is at most the threshold.
 
+**The report** (src/report.stet in the terms of src/report_format.stet, src/chance.stet and src/drawing.stet)
+- Each verdict, number of pairs, chance, line of exact odds and table belongs to the direction that it's printed under. The numbers of plots are the field's, and the threshold is shown as it was written.
+- A table has every number of pairs from 0 to the most that a placement makes, with the field's own row marked.
+- A short chance without "just under" is exact. With those words it's above the exact chance, by less than a thousandth of it.
+- The marked map has each plot in its place, and a link between two plots just when they're stressed neighbors.
+
+**The command** (src/main.stet)
+- Once a well-formed map has been read, the command prints that report and exits with 0, unless writing fails, when it exits with 3. For any other map, it prints nothing to standard output and exits with 1.
+
 ## What's only tested
 
-Reading the map and the threshold, refusing bad ones, drawing the map, rounding the chance and printing the report. The tests also compare the odds with trying every placement on small fields, and with a second method on large ones. That the program never crashes isn't proved.
+- Splitting the command line into options and reading the file or standard input, which Stet's libraries do, and the exit code 2 when either fails.
+- The wording of the error messages, including how a fault's line and numbers are written into them.
+- The row and column numbers around the map, the legend's words, and that the tables' columns line up.
+- That a short chance is the least four-digit number that isn't below the exact one, has no trailing zeros, and has an exponent only below 0.000001.
+- That a run finishes and doesn't crash. Indexes, overflow and the helpers' `require` lines are checked at run time where the compiler can't prove them, so a slip there would stop the run, and not give a wrong number.
+
+The proofs rely on what Stet's libraries claim, as of big numbers and of splitting text into lines. In case a claim itself is wrong, the tests compare the odds and the printed report with trying every placement on small fields, and with a second method on large ones, and compare the map's reader with a second one on short texts.
