@@ -64,6 +64,14 @@ test "a malformed map is refused, with its line" with scenarios {
   })
 }
 
+test "a spreadsheet's empty column isn't closed up to make a patch" with scenarios {
+  with_tool(() => {
+    map = "#\t\t#\n".repeat(3) + ".\t\t.\n".repeat(3)
+    expect run_command("-t 0.05 -", input: map)
+      == refusal(1, "line 1: an empty cell: remove the extra tab, or write ? for a gap")
+  })
+}
+
 test "a file that's missing or isn't text is refused" with scenarios {
   with_tool(() => {
     expect run_command("-t 0.05 lost") == refusal(2, "\"lost\": no such file or folder")
