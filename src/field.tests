@@ -1,3 +1,5 @@
+import arrays
+
 test "each mark is read as its kind of plot" {
   expect parse(".#?\n##.\n").rows
     == [[:healthy, :stressed, :unobserved], [:stressed, :stressed, :healthy]]
@@ -50,6 +52,59 @@ test "every short text is read or refused as a second reading has it" {
     for choice in 0..pieces.size.pow(size) {
       map = List.filled_by(size, at => pieces[choice / pieces.size.pow(at) % pieces.size]).join("")
       expect (map, parsed_marks(map)) == (map, marks_by_row(map))
+    }
+  }
+}
+
+// Writes a spreadsheet as its program exports it, with a tab between cells.
+fn exported(sheet: [[Plot?; 3]], padding: Str) -> Text {
+  lines = sheet.map(row => {
+    row.map(cell => if cell is some(plot) { "{padding}{plot.mark}" } else { padding }).join("\t")
+  })
+
+  lines.join("\n")
+}
+
+// Returns the row, column and kind of each plot, with rows counted from the first that has one.
+fn places(sheet: [[Plot?; 3]]) -> List<(Int, Int, Plot)> {
+  top = sheet.find_where(row => row.any(cell => cell is not none)) else return []
+  var found = List<(Int, Int, Plot)>()
+  for row, cells in sheet[top..] {
+    for column, cell in cells {
+      if cell is some(plot) { found.push((row, column, plot)) }
+    }
+  }
+
+  found
+}
+
+// The plots fill a rectangle that starts in the first column, so there's no reason to refuse them.
+fn is_block(plots: [(Int, Int, Plot)]) -> Bool {
+  (last_row, last_column, _) = plots.last() else return false
+  plots.size == (last_row + 1) * (last_column + 1) and plots.all(plot => plot.1 <= last_column)
+}
+
+test "a spreadsheet's plots keep their rows and columns, whichever cells are empty" {
+  for choice in 0..1 << 12 {
+    sheet = List.filled_by(4, row => arrays.map([0, 1, 2], column => {
+      is_filled = ((choice >> (3 * row + column)) & 1) == 1
+      if is_filled { some(Plot.all[(row + column) % 3]) } else { none }
+    }))
+
+    written = places(sheet)
+    for padding in ["", " "] {
+      map = exported(sheet, padding)
+      surveyed = parse(map) catch _ {
+        expect (map, is_block(written)) == (map, false)
+        continue
+      }
+
+      var found = List<(Int, Int, Plot)>()
+      for row, plots in surveyed.rows {
+        for column, plot in plots { found.push((row, column, plot)) }
+      }
+
+      expect (map, found) == (map, written)
     }
   }
 }
