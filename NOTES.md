@@ -16,6 +16,7 @@
 ## Other rules
 - Only plots that share a side are neighbors. Diagonal ones aren't.
 - Blank lines before and after the map are ignored. One between rows is refused, since it might mean a gap in the field.
+- A tab ends a cell. Empty cells after a row's last plot are ignored. One before a plot is refused, since it might mean an unobserved plot, so a map can't be indented with tabs.
 - Every row has the same number of plots, and a map has at least one row.
 - A field with no stressed plots, no healthy ones or no observed ones has one placement, so its chance is 1 and it isn't clustered.
 - If `--threshold` is given twice, the last one is used, and the report shows it.

@@ -1,6 +1,7 @@
 // A surveyed field, and the map that the analyst writes it as.
 import ./map_format {
-  has_only_marks, has_stray, is_allowed, is_true_of, is_well_formed, plots_of, plots_on, rows_on,
+  ends_empty_cell, is_cell_blank_before, has_empty_cell, has_only_marks, has_stray, is_allowed,
+  is_true_of, is_well_formed, plots_of, plots_on, rows_on,
 }
 
 const max_width = 8
@@ -36,6 +37,7 @@ pub spec fn Field.is_healthy(self, row: Int, column: Int) -> Bool {
 pub type MapError =
   | no_plots
   | unknown_mark(line: Int, mark: Char)
+  | empty_cell(line: Int)
   | too_wide(line: Int, plots: Int)
   | uneven(line: Int, plots: Int, width: Int)
   | blank_line(line: Int)
@@ -45,6 +47,7 @@ pub fn MapError.message(self) -> Text {
     :no_plots => "the map has no plots"
     :unknown_mark(line, mark) =>
       "line {line}: '{mark}' isn't a plot: write . for healthy, # for stressed or ? for unobserved"
+    :empty_cell(line) => "line {line}: an empty cell: remove the extra tab, or write ? for a gap"
     :too_wide(line, plots) => "line {line}: the row has {plots} plots, and the limit is {max_width}"
     :uneven(line, plots, width) =>
       "line {line}: the row has {plots.with_noun("plot", "plots")}, but the first has {width}"
@@ -75,6 +78,35 @@ fn parse_row(text: Str, line: Int) -> List<Plot> {
   row
 }
 
+// Tabs divide a line into cells, as a spreadsheet writes it. An empty one may stand for a plot that
+// wasn't observed, so closing it up could link plots that aren't neighbors.
+fn skips_a_cell(text: [u8]) -> Bool {
+  claim result == has_empty_cell(text)
+
+  var is_cell_empty = true, has_skipped = false
+  for at, byte in text {
+    invariant is_cell_empty == is_cell_blank_before(text, at)
+    invariant has_skipped == any tab in 0..at { ends_empty_cell(text, tab) }
+    invariant every mark in 0..at, tab in 0..mark {
+      if ends_empty_cell(text, tab) { text[mark] is ' ' | '\t' }
+    }
+
+    match byte {
+      ' ' => {}
+      '\t' => {
+        if is_cell_empty { has_skipped = true }
+        is_cell_empty = true
+      }
+      else => {
+        if has_skipped { return true }
+        is_cell_empty = false
+      }
+    }
+  }
+
+  false
+}
+
 // Reads a map that has a line for each row, and a mark for each plot.
 pub fn parse(map: Str) -> Field {
   claim succeeds == is_well_formed(map.lines())
@@ -96,6 +128,7 @@ pub fn parse(map: Str) -> Field {
 
     line = index + 1
     row = parse_row(text, line)
+    if skips_a_cell(text) { fail MapError.empty_cell(line) }
     if row.is_empty() {
       if not rows.is_empty() and blank_line is none { blank_line = line }
       spec start += Int(rows.is_empty())

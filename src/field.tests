@@ -21,6 +21,8 @@ test "a malformed map is refused" {
   expect parse(" \n\n") fails :no_plots
   expect parse("..\n.x") fails :unknown_mark(2, 'x')
   expect parse("..\r..") fails :unknown_mark(1, '\r')
+  expect parse("#\t.\n\t#\t.") fails :empty_cell(2)
+  expect parse("#\t.\t.\n#\t \t.") fails :empty_cell(2)
   expect parse("\n..\n...") fails :uneven(3, 3, 2)
   expect parse("..\n.") fails :uneven(2, 1, 2)
   expect parse("##\n\n\n##") fails :blank_line(2)

@@ -36,9 +36,28 @@ pub spec fn is_one_block(lines: [Str]) -> Bool {
   }
 }
 
+// Only spaces lie between this place and the last tab before it, or the start of the line.
+pub spec fn is_cell_blank_before(line: [u8], at: Int) -> Bool {
+  at <= 0
+    or at <= line.size
+      and (line[at - 1] == '\t' or line[at - 1] == ' ' and is_cell_blank_before(line, at - 1))
+}
+
+pub spec fn ends_empty_cell(line: [u8], at: Int) -> Bool {
+  line.get(at) is some('\t') and is_cell_blank_before(line, at)
+}
+
+// A cell is empty, and something is written further along the line.
+pub spec fn has_empty_cell(line: [u8]) -> Bool {
+  any mark in 0..line.size, tab in 0..mark {
+    ends_empty_cell(line, tab) and line[mark] is not ' ' | '\t'
+  }
+}
+
 pub spec fn is_well_formed(lines: [Str]) -> Bool {
   (any line in lines { is_row(line) })
     and (every line in lines { has_only_marks(line) and plots_on(line).size <= 8 })
+    and (every line in lines { not has_empty_cell(line) })
     and is_one_block(lines)
 }
 
@@ -51,6 +70,7 @@ pub spec fn is_true_of(error: MapError, lines: [Str]) -> Bool {
   match error {
     :no_plots => not any text in lines { is_row(text) }
     :unknown_mark(line, mark) => lines.get(line - 1) is some(text) and has_stray(text, mark)
+    :empty_cell(line) => lines.get(line - 1) is some(text) and has_empty_cell(text)
     :too_wide(line, plots) => lines.get(line - 1) is some(text) and plots_on(text).size == plots > 8
     :uneven(line, plots, width) => lines.get(line - 1) is some(text)
       and plots_on(text).size == plots
