@@ -72,6 +72,15 @@ test "a spreadsheet's empty column isn't closed up to make a patch" with scenari
   })
 }
 
+test "a character that looks like a space is named by its code" with scenarios {
+  with_tool(() => {
+    expect run_command("-t 0.05 -", input: "#\u{a0}#") == refusal(
+      1,
+      "line 1: '\u{a0}' (U+00A0) isn't a plot: write . for healthy, # for stressed or ? for unobserved",
+    )
+  })
+}
+
 test "a file that's missing or isn't text is refused" with scenarios {
   with_tool(() => {
     expect run_command("-t 0.05 lost") == refusal(2, "\"lost\": no such file or folder")
