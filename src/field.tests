@@ -110,3 +110,27 @@ test "a spreadsheet's plots keep their rows and columns, whichever cells are emp
     }
   }
 }
+
+// Returns the character that a reader can make out from the message's plain ASCII alone.
+fn named_in(message: Str) -> Char? {
+  if message.cut_text("(U+").1 is some(rest) {
+    return Char.of(try u32.of(try rest.cut(')').0.parse_digits(16)))
+  }
+
+  quoted = try (try message.cut('\'').1).get(0)
+  if quoted is '!'..='~' { Char(quoted) } else { none }
+}
+
+test "a refusal says which character is at fault, even one that can't be seen" (drawn: Char) {
+  for mark in [drawn, '\r', '\'', '\u{7f}', '\u{a0}', '\u{200b}', '\u{feff}', '\u{10ffff}'] {
+    if mark is '.' | '#' | '?' | ' ' | '\t' | '\n' { continue }
+    message = {
+      _ = parse("#{mark}#")
+      "accepted"
+    } catch e {
+      e.message()
+    }
+
+    expect named_in(message) == mark
+  }
+}
