@@ -18,6 +18,7 @@
 - Blank lines before and after the map are ignored. One between rows is refused, since it might mean a gap in the field.
 - A tab ends a cell. Empty cells after a row's last plot are ignored. One before a plot is refused, since it might mean an unobserved plot, so a map can't be indented with tabs.
 - Every row has the same number of plots, and a map has at least one row.
+- A stray character that isn't visible ASCII is named by its code too, as in `(U+00A0)`.
 - A field with no stressed plots, no healthy ones or no observed ones has one placement, so its chance is 1 and it isn't clustered.
 - If `--threshold` is given twice, the last one is used, and the report shows it.
 - The short form of a chance has up to four significant digits. It's rounded up, and then says "just under". Below 0.000001 it has an exponent.

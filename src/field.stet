@@ -1,6 +1,6 @@
 // A surveyed field, and the map that the analyst writes it as.
 import ./map_format {
-  ends_empty_cell, is_cell_blank_before, has_empty_cell, has_only_marks, has_stray, is_allowed,
+  ends_empty_cell, has_empty_cell, has_only_marks, has_stray, is_allowed, is_cell_blank_before,
   is_true_of, is_well_formed, plots_of, plots_on, rows_on,
 }
 
@@ -42,11 +42,16 @@ pub type MapError =
   | uneven(line: Int, plots: Int, width: Int)
   | blank_line(line: Int)
 
+// Any character but plain ASCII gets its code too, since it may be invisible or look like another.
+fn named(mark: Char) -> Text {
+  if mark is '!'..='~' { "'{mark}'" } else { "'{mark}' (U+{Int(mark).hex(4).upper_ascii()})" }
+}
+
 pub fn MapError.message(self) -> Text {
   match self {
     :no_plots => "the map has no plots"
-    :unknown_mark(line, mark) =>
-      "line {line}: '{mark}' isn't a plot: write . for healthy, # for stressed or ? for unobserved"
+    :unknown_mark(line, mark) => "line {line}: {named(mark)} isn't a plot: "
+      + "write . for healthy, # for stressed or ? for unobserved"
     :empty_cell(line) => "line {line}: an empty cell: remove the extra tab, or write ? for a gap"
     :too_wide(line, plots) => "line {line}: the row has {plots} plots, and the limit is {max_width}"
     :uneven(line, plots, width) =>

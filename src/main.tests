@@ -76,7 +76,8 @@ test "a character that looks like a space is named by its code" with scenarios {
   with_tool(() => {
     expect run_command("-t 0.05 -", input: "#\u{a0}#") == refusal(
       1,
-      "line 1: '\u{a0}' (U+00A0) isn't a plot: write . for healthy, # for stressed or ? for unobserved",
+      "line 1: '\u{a0}' (U+00A0) isn't a plot: "
+        + "write . for healthy, # for stressed or ? for unobserved",
     )
   })
 }
