@@ -64,7 +64,7 @@ proof fn stressed_counts_shift(listed: [List<Plot>], plot: Plot, stressed: Int) 
 }
 
 // The marking has the strip's unobserved plots, and no others.
-spec fn has_same_gaps(marking: [Plot], strip: [Plot]) -> Bool {
+pub spec fn has_same_gaps(marking: [Plot], strip: [Plot]) -> Bool {
   marking.size == strip.size
     and every at in 0..strip.size { (marking[at] == :unobserved) == (strip[at] == :unobserved) }
 }

@@ -1,7 +1,7 @@
 // Lays a field out as one strip of plots for each direction, so that two plots are neighbors in
 // that direction just when they're next to each other in the strip.
 import ./field { Field, Plot }
-import ./placements { ends_stressed, observed_in, pairs_in, stressed_in }
+import ./placements { ends_stressed, has_same_gaps, markings, observed_in, pairs_in, stressed_in }
 
 part proofs/strip
 
@@ -78,6 +78,39 @@ pub fn of(field: Field, direction: Direction) -> List<Plot> {
     :along => joined(field.rows)
     :across => joined(columns(field))
   }
+}
+
+// The other field differs at most in which of the observed plots are stressed.
+spec fn is_placement_on(other: Field, field: Field) -> Bool {
+  other.width == field.width
+    and other.rows.size == field.rows.size
+    and every row in 0..field.rows.size { has_same_gaps(other.rows[row], field.rows[row]) }
+}
+
+// The odds count the markings of the surveyed field's strip. Each placement on the grid is one of
+// those, with the stressed plots and the pairs that it has on the grid, and no two are the same
+// one.
+pub proof fn placements_are_counted_as_on_the_grid(
+  field: Field,
+  other: Field,
+  direction: Direction,
+) {
+  spec surveyed = laid_out(lines_of(field, direction))
+  spec placed = laid_out(lines_of(other, direction))
+
+  require is_placement_on(other, field)
+
+  claim markings(surveyed).count(listed => listed == placed) == 1
+  claim stressed_in(placed) == other.rows.sum(row => stressed_in(row))
+  claim pairs_in(placed) == grid_pairs(other, direction)
+  claim if placed == surveyed { other.rows == field.rows }
+
+  lines_keep_their_gaps(field, other, direction)
+  laying_out_keeps_places(lines_of(other, direction), lines_of(field, direction))
+  placements.each_marking_is_listed_once(surveyed, placed)
+  laying_out_keeps_totals(lines_of(other, direction))
+  columns_have_the_same_plots(other)
+  lines_have_the_grid_pairs(other, direction)
 }
 
 // Returns how many times a stressed plot comes straight after another.

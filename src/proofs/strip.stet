@@ -68,3 +68,23 @@ proof fn lines_have_the_grid_pairs(field: Field, direction: Direction) {
     }
   }
 }
+
+spec fn have_same_gaps(first: [List<Plot>], second: [List<Plot>]) -> Bool {
+  first.size == second.size and every at in 0..first.size { has_same_gaps(first[at], second[at]) }
+}
+
+proof fn lines_keep_their_gaps(field: Field, other: Field, direction: Direction) {
+  require is_placement_on(other, field)
+  claim have_same_gaps(lines_of(other, direction), lines_of(field, direction))
+  claim if lines_of(other, direction) == lines_of(field, direction) { other.rows == field.rows }
+}
+
+proof fn laying_out_keeps_places(first: [List<Plot>], second: [List<Plot>]) {
+  require have_same_gaps(first, second)
+  claim has_same_gaps(laid_out(first), laid_out(second))
+  claim if laid_out(first) == laid_out(second) { first == second }
+
+  if first.size > 0 {
+    laying_out_keeps_places(first[..first.size - 1], second[..second.size - 1])
+  }
+}
