@@ -21,12 +21,33 @@ spec fn is_picture_line(line: [u8], field: Field, down: Int) -> Bool {
     and every over, mark in line { mark == drawn_at(field, down, over) }
 }
 
-// Below the column numbers, the lines have a margin of one width and then the field's picture.
-pub spec fn is_drawing_of(lines: [Text], field: Field) -> Bool {
-  margin = signed_decimal(field.rows.size).size + 2
-  lines.size == 2 * field.rows.size and every at in 1..lines.size {
-    lines[at].size >= margin and is_picture_line(lines[at].bytes[margin..], field, at - 1)
+// Each column's number, counted from 1, stands above its plots.
+spec fn is_heading(line: [u8], field: Field) -> Bool {
+  line.size == 2 * field.width - 1 and every over, mark in line {
+    mark == if over % 2 == 0 { '1' + over / 2 } else { ' ' }
   }
+}
+
+// Each row's number, counted from 1, stands to the left of its plots.
+spec fn label_of(at: Int) -> [u8] {
+  if at % 2 == 1 { signed_decimal(at / 2 + 1) } else { "" }
+}
+
+spec fn is_drawn_line(line: [u8], field: Field, at: Int) -> Bool {
+  width = signed_decimal(field.rows.size).size
+  start = width + 2
+  line.size >= start
+    and line[..start] == label_of(at).pad_start(width, ' ') + "  "
+    and if at == 0 {
+      is_heading(line[start..], field)
+    } else {
+      is_picture_line(line[start..], field, at - 1)
+    }
+}
+
+// The lines have a margin of one width, and then the column numbers and the field's picture.
+pub spec fn is_drawing_of(lines: [Text], field: Field) -> Bool {
+  lines.size == 2 * field.rows.size and every at, line in lines { is_drawn_line(line, field, at) }
 }
 
 fn link(first: Plot, second: Plot, mark: Char) -> Char {
@@ -64,25 +85,53 @@ fn links_above(field: Field, row: Size) -> Text {
   line
 }
 
-// Returns the lines of the marked map, which are all of one length.
-pub fn marked_map(field: Field) -> List<Text> {
-  claim if field.rows.size > 0 { is_drawing_of(result, field) }
+fn column_numbers(field: Field) -> Text {
+  claim is_heading(result, field)
 
-  number_width = "{field.rows.size}".size
-  margin = " ".repeat(number_width)
-  column_numbers = List.filled_by(field.width, at => "{at + 1}").join(" ")
-  var lines: List<Text> = ["{margin}  {column_numbers}"]
-  for row in 0..field.rows.size {
-    invariant lines.size == max(2 * row, 1)
+  var line = ""
+  for at in 0..field.width {
+    invariant line.size == max(2 * at - 1, 0)
 
-    if row > 0 { lines.push("{margin}  {links_above(field, row)}") }
-    number = "{row + 1}".pad_start(number_width)
-    proof smaller_is_no_longer(row + 1, field.rows.size)
-    prove number.size == number_width
-    lines.push("{number}  {row_with_links(field, row)}")
+    if at > 0 { line.push(' ') }
+    line.add("{at + 1}")
   }
 
-  lines
+  line
+}
+
+fn margin(field: Field, at: Size) -> Text {
+  require at < 2 * field.rows.size
+  spec width = signed_decimal(field.rows.size).size
+  claim result == label_of(at).pad_start(width, ' ') + "  " and result.size == width + 2
+
+  number_width = "{field.rows.size}".size
+  if at % 2 == 0 { return " ".repeat(number_width + 2) }
+  number = "{at / 2 + 1}".pad_start(number_width)
+  proof smaller_is_no_longer(at / 2 + 1, field.rows.size)
+  prove number.size == number_width
+  "{number}  "
+}
+
+fn drawn_line(field: Field, at: Size) -> Text {
+  require at < 2 * field.rows.size
+  claim is_drawn_line(result, field, at)
+
+  picture = if at == 0 {
+    column_numbers(field)
+  } else if at % 2 == 0 {
+    links_above(field, at / 2)
+  } else {
+    row_with_links(field, at / 2)
+  }
+
+  margin(field, at) + picture
+}
+
+// Returns the lines of the marked map, which are all of one length.
+pub fn marked_map(field: Field) -> List<Text> {
+  claim is_drawing_of(result, field)
+
+  List.filled_by(2 * field.rows.size, at => drawn_line(field, at))
 }
 
 proof fn smaller_is_no_longer(smaller: Int, larger: Int) {

@@ -61,6 +61,10 @@ fn main() -> u8 {
     any cli.read<Options>(_, _, _, _, _) returned given { identical(path, given.map.path()) }
   }
 
+  claim before io.Reader.read_all(reader, _) {
+    any io.reader_or_stdin(_) returned opened { identical(opened, reader) }
+  }
+
   claim answer.calls.size <= 1
   claim every answer(_, _) returned code { result == code }
   claim after io.Reader.read_all(_, _) returned _ { answer called }
