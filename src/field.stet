@@ -92,9 +92,6 @@ fn skips_a_cell(text: [u8]) -> Bool {
   for at, byte in text {
     invariant is_cell_empty == is_cell_blank_before(text, at)
     invariant has_skipped == any tab in 0..at { ends_empty_cell(text, tab) }
-    invariant every mark in 0..at, tab in 0..mark {
-      if ends_empty_cell(text, tab) { text[mark] is ' ' | '\t' }
-    }
 
     match byte {
       ' ' => {}
