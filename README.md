@@ -31,11 +31,11 @@ Exact odds, among all placements of the stressed plots on the observed ones:
 - **The map** has a line for each row, with up to eight plots: `.` is healthy, `#` stressed and `?` unobserved. Spaces between them are optional, and never stand for a plot. Tabs may divide them too, as in a spreadsheet's export, but an empty cell before a plot is refused: write `?` in it. Give `-` as the file to read standard input.
 - **The threshold** is a decimal or a fraction between 0 and 1, such as `0.05` or `1/60`. It has no default. Each direction is held to it separately, so halve it for one limit on both.
 - **`--counts`** also lists how many placements make each number of pairs.
-- **The exit code** is 0 for a report, whatever its verdicts, 1 for a malformed map, 2 for a bad option or an unreadable file, and 3 if the report couldn't be written.
+- **The exit code** is 0 for a report, whatever its verdicts, 1 for a malformed map, 2 for a bad option or an unreadable file, and 3 if the report couldn't be written. If its reader closes the pipe early, as `head` does, it ends quietly with 141.
 
 "No clustering shown" means that chance could explain the map, and not that the plots are known to be scattered.
 
-A field can be any length, but the time grows with about the square of its plots times the square of its stressed plots. On four cores, 8 × 100 plots with 120 stressed take half a second, 8 × 250 with 200 take 3 seconds, and 8 × 500 with 400 take 40 seconds and 60 MB.
+A field can be any length, but the time grows with about the square of its plots times the square of its stressed plots. On four cores, 8 × 100 plots with 120 stressed take half a second, 8 × 250 with 200 take 3 seconds, and 8 × 500 with 400 take 40 seconds and 60 MB. A heavily stressed field is much slower: 8 × 250 with 1,000 take a minute and 270 MB.
 
 ## What's proved
 
@@ -49,6 +49,7 @@ These hold for every map and threshold, whenever the run finishes. The proofs go
 **The odds** (src/odds.stet and src/strip.stet, in the terms of src/placements.stet)
 - The pairs found are the stressed plots that are side by side in a row, or one above the other in a column. Nothing links through an unobserved plot or around an edge.
 - Each count, and the tail, is what listing every placement on the observed plots would give. That list has each placement once, and never makes an unobserved plot healthy or stressed.
+- Each placement on the grid is counted once, with the pairs that it makes on the grid.
 - The counts total exactly the number of ways to choose the stressed plots from the observed ones.
 - Clustering is declared when the exact tail chance is at or below the threshold, and only then.
 - It's never declared in a direction that has no pairs. If the stressed plots are placed at random, the chance of a false alarm in one direction is at most the threshold.
@@ -57,17 +58,18 @@ These hold for every map and threshold, whenever the run finishes. The proofs go
 - Each verdict, number of pairs, chance, line of exact odds and table belongs to the direction that it's printed under. The numbers of plots are the field's, and the threshold is shown as it was written.
 - A table has every number of pairs from 0 to the most that a placement makes, with the field's own row marked.
 - A short chance without "just under" is exact. With those words it's above the exact chance, by less than a thousandth of it.
-- The marked map has each plot in its place, and a link between two plots just when they're stressed neighbors.
+- The marked map has each plot in its place, under its column's number and beside its row's, and a link between two plots just when they're stressed neighbors.
 
 **The command** (src/main.stet)
-- Once a well-formed map has been read, the command prints that report and exits with 0, unless writing fails, when it exits with 3. For any other map, it prints nothing to standard output and exits with 1.
+- Once a well-formed map has been read, the command prints that report and exits with 0, unless writing fails. For any other map, it prints nothing to standard output and exits with 1.
 
 ## What's only tested
 
 - Splitting the command line into options and reading the file or standard input, which Stet's libraries do, and the exit code 2 when either fails.
+- The exit code when writing fails. The command is proved to return 3, but a closed pipe ends the run first, with 141.
 - The wording of the error messages, including how a fault's line and numbers are written into them.
-- The row and column numbers around the map, the legend's words, and that the tables' columns line up.
+- The legend's words, and that the tables' columns line up.
 - That a short chance is the least four-digit number that isn't below the exact one, has no trailing zeros, and has an exponent only below 0.000001.
 - That a run finishes and doesn't crash. Indexes, overflow and the helpers' `require` lines are checked at run time where the compiler can't prove them, so a slip there would stop the run, and not give a wrong number.
 
-The proofs rely on what Stet's libraries claim, as of big numbers and of splitting text into lines. In case a claim itself is wrong, the tests compare the odds and the printed report with trying every placement on small fields, and with a second method on large ones, and compare the map's reader with a second one on short texts.
+The proofs rely on what Stet's libraries claim, as of big numbers and of splitting text into lines. In case a claim itself is wrong, the tests compare the odds and the printed report with trying every placement on small fields, and with a second method on large ones, and compare the map's reader with a second one on short texts. They also check that a spreadsheet's plots keep their places, whichever cells are empty.
