@@ -1,5 +1,3 @@
-import arrays
-
 test "each mark is read as its kind of plot" {
   expect parse(".#?\n##.\n").rows
     == [[:healthy, :stressed, :unobserved], [:stressed, :stressed, :healthy]]
@@ -59,7 +57,7 @@ test "every short text is read or refused as a second reading has it" {
 }
 
 // Writes a spreadsheet as its program exports it, with a tab between cells.
-fn exported(sheet: [[Plot?; 3]], padding: Str) -> Text {
+fn exported(sheet: [List<Plot?>], padding: Str) -> Text {
   lines = sheet.map(row => {
     row.map(cell => if cell is some(plot) { "{padding}{plot.mark}" } else { padding }).join("\t")
   })
@@ -68,7 +66,7 @@ fn exported(sheet: [[Plot?; 3]], padding: Str) -> Text {
 }
 
 // Returns the row, column and kind of each plot, with rows counted from the first that has one.
-fn places(sheet: [[Plot?; 3]]) -> List<(Int, Int, Plot)> {
+fn places(sheet: [List<Plot?>]) -> List<(Int, Int, Plot)> {
   top = sheet.find_where(row => row.any(cell => cell is not none)) else return []
   var found = List<(Int, Int, Plot)>()
   for row, cells in sheet[top..] {
@@ -88,7 +86,7 @@ fn is_block(plots: [(Int, Int, Plot)]) -> Bool {
 
 test "a spreadsheet's plots keep their rows and columns, whichever cells are empty" {
   for choice in 0..1 << 12 {
-    sheet = List.filled_by(4, row => arrays.map([0, 1, 2], column => {
+    sheet = List.filled_by(4, row => List.filled_by(3, column => {
       is_filled = ((choice >> (3 * row + column)) & 1) == 1
       if is_filled { some(Plot.all[(row + column) % 3]) } else { none }
     }))
