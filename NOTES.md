@@ -1,12 +1,7 @@
 # Notes
 
 ## Open questions
-- **Which way do the rows run?** A row is taken to be one line of the map, so it has at most eight plots. If the crop's rows run down the length of the field, read "across rows" for "along rows" and the reverse. No number changes.
-- **Is the threshold for each direction, or for both together?** The spec reports them separately, so each is held to the threshold by itself. A scattered field can then raise a false alarm in one direction or the other up to twice as often. An analyst who wants one overall limit should halve the threshold.
-- **Should there be a third test, of both directions' pairs added together?** The spec names only the two, so there's none.
 - **Should uneven spacing be refused?** Spaces are ignored, so `# #   # #` is four plots in an unbroken row, and an indented row starts in the first column. An analyst who leaves a space for a missing plot gets links that aren't real, and has only the marked map to show it. Refusing uneven spacing would catch most of that, but also harmless layouts such as `.... ....`.
-- **Should a second `--threshold` be refused?** The last one is used, as in most commands, and an earlier one isn't even checked. So a threshold that's fixed beforehand in a script can be overridden, though the report shows the one that decided.
-- **How long and how stressed can a real field be?** The spec gives no length or time, so there's no limit, and nothing is printed until the count ends. README.md has the times. Fields of several hundred rows that are half stressed would need a faster way to count.
 
 ## Rules that must always hold
 1. The odds are exact: every placement of the stressed plots is counted once, under the number of neighboring pairs that it really makes.
@@ -17,6 +12,10 @@
 6. A map that's malformed is refused, and never guessed at.
 
 ## Other rules
+- A row is one line of the map, whichever way the crop's rows run.
+- The threshold applies to each direction by itself. The report has those two tests, and none of both directions together.
+- If `--threshold` is given twice, the last one is used, and the earlier one isn't checked.
+- A field's length has no limit. The times in README.md are good enough.
 - Only plots that share a side are neighbors. Diagonal ones aren't.
 - Blank lines before and after the map are ignored. One between rows is refused, since it might mean a gap in the field.
 - A tab ends a cell. Empty cells after a row's last plot are ignored. One before a plot is refused, since it might mean an unobserved plot, so a map can't be indented with tabs.
