@@ -11,6 +11,14 @@ fn refusal(exit_code: u8, message: Str) -> CommandResult {
   CommandResult { exit_code, stderr: "patches: {message}\n" }
 }
 
+fn spacing_refusal(line: Int) -> CommandResult {
+  refusal(
+    1,
+    "line {line}: uneven spacing: indent all rows alike, divide all plots alike "
+      + "(by nothing, one space or one tab), and write ? for a gap",
+  )
+}
+
 test "a map is read from a file or from standard input" with scenarios {
   with_tool(() => {
     from_file = run_command("--threshold 0.05 map")
@@ -69,6 +77,33 @@ test "a spreadsheet's empty column isn't closed up to make a patch" with scenari
     map = "#\t\t#\n".repeat(3) + ".\t\t.\n".repeat(3)
     expect run_command("-t 0.05 -", input: map)
       == refusal(1, "line 1: an empty cell: remove the extra tab, or write ? for a gap")
+  })
+}
+
+test "a track that's left blank isn't closed up to make a patch" with scenarios {
+  with_tool(() => {
+    map = "#   #\n".repeat(3) + ".   .\n".repeat(3)
+    expect run_command("-t 0.05 -", input: map) == spacing_refusal(1)
+
+    marked = run_command("-t 0.05 -", input: map.replace("   ", " ? "))
+    expect marked.exit_code == 0
+    expect marked.stdout.contains("Along rows, 0 or more pairs: 924 in 924\n")
+    expect marked.stdout.contains("Across rows, 4 or more pairs: 72 in 924\n")
+  })
+}
+
+test "a map that isn't evenly spaced is refused, with the first line that isn't" with scenarios {
+  with_tool(() => {
+    (map, line) = each(
+      ("# # .\n  # # .\n. . .\n", 2),
+      (" #\n #\n#\n", 3),
+      ("## ##\n## ##\n.. ..\n.. ..\n", 1),
+      (".... ....", 1),
+      ("\n# . #\n. . #\n#.#\n", 4),
+      ("##\t.\n.\t##\n", 1),
+      (". #\n?\t. ", 2),
+    )
+    expect run_command("-t 0.05 -", input: map) == spacing_refusal(line)
   })
 }
 
