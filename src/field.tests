@@ -84,13 +84,21 @@ fn is_block(plots: [(Int, Int, Plot)]) -> Bool {
   plots.size == (last_row + 1) * (last_column + 1) and plots.all(plot => plot.1 <= last_column)
 }
 
+// A sheet of four rows and three columns, with a plot for each bit that's set.
+fn sheet_of(choice: Int) -> List<List<Plot?>> {
+  List.filled_by(4, row => List.filled_by(3, column => {
+    is_filled = ((choice >> (3 * row + column)) & 1) == 1
+    if is_filled { some(Plot.all[(row + column) % 3]) } else { none }
+  }))
+}
+
+fn places_in(surveyed: Field) -> List<(Int, Int, Plot)> {
+  places(surveyed.rows.map(row => row.map(plot => some(plot))))
+}
+
 test "a spreadsheet's plots keep their rows and columns, whichever cells are empty" {
   for choice in 0..1 << 12 {
-    sheet = List.filled_by(4, row => List.filled_by(3, column => {
-      is_filled = ((choice >> (3 * row + column)) & 1) == 1
-      if is_filled { some(Plot.all[(row + column) % 3]) } else { none }
-    }))
-
+    sheet = sheet_of(choice)
     written = places(sheet)
     for padding in ["", " "] {
       map = exported(sheet, padding)
@@ -99,13 +107,42 @@ test "a spreadsheet's plots keep their rows and columns, whichever cells are emp
         continue
       }
 
-      var found = List<(Int, Int, Plot)>()
-      for row, plots in surveyed.rows {
-        for column, plot in plots { found.push((row, column, plot)) }
-      }
-
-      expect (map, found) == (map, written)
+      expect (map, places_in(surveyed)) == (map, written)
     }
+  }
+}
+
+// Writes a sheet as it's typed by hand, with a space in place of each missing plot.
+fn typed(sheet: [List<Plot?>], divider: Str) -> Text {
+  lines = sheet.map(row => {
+    row.map(cell => if cell is some(plot) { "{plot.mark}" } else { " " }).join(divider)
+  })
+
+  lines.join("\n")
+}
+
+test "a typed map's plots keep their neighbors, whichever plots are left blank" {
+  divider = each(" ", "")
+  for choice in 1..1 << 12 {
+    sheet = sheet_of(choice)
+    map = typed(sheet, divider)
+
+    // Columns that are blank all down the left side are only an indent.
+    plots = places(sheet)
+    left = plots.map(plot => plot.1).min() else panic("the sheet has a plot")
+    written = plots.map(((row, column, plot)) => (row, column - left, plot))
+    surveyed = parse(map) catch _ {
+      expect (map, is_block(written)) == (map, false)
+      continue
+    }
+
+    // The one blank that can't be noticed: every row is like `# #`, which is two neighbors.
+    looks_spaced = divider == "" and surveyed.width == 2 and written.all(plot => plot.1 != 1)
+    expected = written.map(((row, column, plot)) => {
+      (row, if looks_spaced { column / 2 } else { column }, plot)
+    })
+
+    expect (map, places_in(surveyed)) == (map, expected)
   }
 }
 

@@ -1,6 +1,7 @@
 // What a map says, and when it's well formed. These definitions never run. They spell out the marks
 // and the widest row for themselves, so that a slip in the reader's table or limit is caught.
 import ./field { MapError, Plot }
+import ./spacing { Divider }
 
 pub spec fn is_allowed(mark: Char) -> Bool { mark is '.' | '#' | '?' | ' ' | '\t' }
 
@@ -54,11 +55,50 @@ pub spec fn has_empty_cell(line: [u8]) -> Bool {
   }
 }
 
+pub spec fn is_written(line: [u8], at: Int) -> Bool {
+  0 <= at < line.size and line[at] is not ' ' | '\t'
+}
+
+pub spec fn has_writing(line: [u8]) -> Bool { any at in 0..line.size { is_written(line, at) } }
+
+// The plot at `right` is the next one after the plot at `left`.
+pub spec fn are_successive(line: [u8], left: Int, right: Int) -> Bool {
+  left < right
+    and is_written(line, left)
+    and is_written(line, right)
+    and every at in left + 1..right { not is_written(line, at) }
+}
+
+pub spec fn lies_between(divider: Divider, line: [u8], left: Int, right: Int) -> Bool {
+  match divider {
+    :nothing => right == left + 1
+    :space => right == left + 2 and line.get(left + 1) is some(' ')
+    :tab => 0 <= left < right <= line.size and line[left + 1..right].count_of('\t') == 1
+  }
+}
+
+pub spec fn is_divided_by(line: [u8], divider: Divider) -> Bool {
+  every right in 0..line.size, left in 0..right {
+    if are_successive(line, left, right) { lies_between(divider, line, left, right) }
+  }
+}
+
+pub spec fn indent_of(line: [u8]) -> Int { line.find_where(byte => byte != ' ') else line.size }
+
+// One divider serves the whole map, and its rows all begin with the same number of spaces.
+pub spec fn is_evenly_spaced(lines: [Str]) -> Bool {
+  (any divider: Divider { every line in lines { is_divided_by(line, divider) } })
+    and every line in lines, other in lines {
+      if has_writing(line) and has_writing(other) { indent_of(line) == indent_of(other) }
+    }
+}
+
 pub spec fn is_well_formed(lines: [Str]) -> Bool {
   (any line in lines { is_row(line) })
     and (every line in lines { has_only_marks(line) and plots_on(line).size <= 8 })
     and (every line in lines { not has_empty_cell(line) })
     and is_one_block(lines)
+    and is_evenly_spaced(lines)
 }
 
 pub spec fn has_stray(line: Str, mark: Char) -> Bool {
