@@ -1,7 +1,7 @@
 # Notes
 
 ## Open questions
-- **Should uneven spacing be refused?** Spaces are ignored, so `# #   # #` is four plots in an unbroken row, and an indented row starts in the first column. An analyst who leaves a space for a missing plot gets links that aren't real, and has only the marked map to show it. Refusing uneven spacing would catch most of that, but also harmless layouts such as `.... ....`.
+None.
 
 ## Rules that must always hold
 1. The odds are exact: every placement of the stressed plots is counted once, under the number of neighboring pairs that it really makes.
@@ -10,6 +10,9 @@
 4. A pair along a row is never counted across rows or the reverse, and the end of a row or a column isn't a neighbor of the start of the next.
 5. Clustering is declared when the exact tail chance is at or below the threshold that I chose beforehand, and only then. Rounding never decides.
 6. A map that's malformed is refused, and never guessed at.
+7. A map that isn't evenly spaced is refused, and never closed up so that plots become neighbors.
+8. An evenly spaced map gets the same report, whichever of the three ways divides it and however far it's indented.
+9. When a map is refused for its spacing, the line that's named really breaks the rule.
 
 ## Other rules
 - A row is one line of the map, whichever way the crop's rows run.
@@ -19,6 +22,8 @@
 - Only plots that share a side are neighbors. Diagonal ones aren't.
 - Blank lines before and after the map are ignored. One between rows is refused, since it might mean a gap in the field.
 - A tab ends a cell. Empty cells after a row's last plot are ignored. One before a plot is refused, since it might mean an unobserved plot, so a map can't be indented with tabs.
+- Spaces beside a tab that divides two plots are ignored, and so are spaces and tabs after a row's last plot. Spaces before a row's first plot are its indent, even in a map that's divided by tabs or has one column.
+- A refusal for spacing names the first line that differs from the first row, or is uneven in itself. It has the word "spacing", and says to write `?` for a gap. Any other fault, such as an empty cell, is named ahead of it.
 - Every row has the same number of plots, and a map has at least one row.
 - A stray character that isn't visible ASCII is named by its code too, as in `(U+00A0)`.
 - A field with no stressed plots, no healthy ones or no observed ones has one placement, so its chance is 1 and it isn't clustered.

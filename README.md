@@ -28,7 +28,8 @@ Exact odds, among all placements of the stressed plots on the observed ones:
   Across rows, 1 or more pairs: 27,312,868,033 in 28,760,021,745
 ```
 
-- **The map** has a line for each row, with up to eight plots: `.` is healthy, `#` stressed and `?` unobserved. Spaces between them are optional, and never stand for a plot. Tabs may divide them too, as in a spreadsheet's export, but an empty cell before a plot is refused: write `?` in it. Give `-` as the file to read standard input.
+- **The map** has a line for each row, with up to eight plots: `.` is healthy, `#` stressed and `?` unobserved. A byte order mark at the start is ignored. Give `-` as the file to read standard input.
+- **The spacing** has to be even, or the map is refused. Divide all its plots in the same way: by nothing, by one space, or by one tab, as in a spreadsheet's export. Begin every row with the same number of spaces. Write `?` for a gap, and don't leave a blank or an empty cell. `# #` is always two neighbors, so a blank that leaves a map evenly spaced can't be noticed.
 - **The threshold** is a decimal or a fraction between 0 and 1, such as `0.05` or `1/60`. It has no default. Each direction is held to it separately, so halve it for one limit on both.
 - **`--counts`** also lists how many placements make each number of pairs.
 - **The exit code** is 0 for a report, whatever its verdicts, 1 for a malformed map, 2 for a bad option or an unreadable file, and 3 if the report couldn't be written. If its reader closes the pipe early, as `head` does, it ends quietly with 141.
@@ -41,10 +42,10 @@ A field can be any length, but the time grows with about the square of its plots
 
 These hold for every map and threshold, whenever the run finishes. The proofs go from the map's bytes and the threshold's text to the bytes that are printed.
 
-**Reading** (src/threshold.stet, and src/field.stet in the terms of src/map_format.stet)
+**Reading** (src/threshold.stet, and src/field.stet and src/spacing.stet in the terms of src/map_format.stet)
 - The threshold is exactly the number that was written. Every decimal or fraction between 0 and 1 that's written like `0.05`, `.05` or `1/20` is accepted, and nothing else.
-- A map is accepted just when it's well formed: it has only the three marks, spaces and tabs, and at least one row, its rows have the same number of plots and at most eight, no blank line comes between them, and no empty cell comes before a plot. The field then has just the plots that were written, each in its place.
-- When a map is refused for one of those, it has that fault, on the line that was found.
+- A map is accepted just when it's well formed: it has only the three marks, spaces and tabs, and at least one row, its rows have the same number of plots and at most eight, no blank line comes between them, no empty cell comes before a plot, and it's evenly spaced. The field then has just the plots that were written, each in its place.
+- When a map is refused for one of those, it has that fault, on the line that was found. For spacing, that's the first line that breaks the rule.
 
 **The odds** (src/odds.stet and src/strip.stet, in the terms of src/placements.stet)
 - The pairs found are the stressed plots that are side by side in a row, or one above the other in a column. Nothing links through an unobserved plot or around an edge.

@@ -3,6 +3,7 @@ import ./map_format {
   ends_empty_cell, has_empty_cell, has_only_marks, has_stray, is_allowed, is_cell_blank_before,
   is_true_of, is_well_formed, plots_of, plots_on, rows_on,
 }
+import ./spacing
 
 const max_width = 8
 
@@ -41,6 +42,7 @@ pub type MapError =
   | too_wide(line: Int, plots: Int)
   | uneven(line: Int, plots: Int, width: Int)
   | blank_line(line: Int)
+  | uneven_spacing(line: Int)
 
 // Any character but plain ASCII gets its code too, since it may be invisible or look like another.
 fn named(mark: Char) -> Text {
@@ -58,6 +60,8 @@ pub fn MapError.message(self) -> Text {
       "line {line}: the row has {plots.with_noun("plot", "plots")}, but the first has {width}"
     :blank_line(line) =>
       "line {line}: a blank line between rows: remove it, or write a row of ? for a gap"
+    :uneven_spacing(line) => "line {line}: uneven spacing: indent all rows alike, divide all plots "
+      + "alike (by nothing, one space or one tab), and write ? for a gap"
   }
 }
 
@@ -148,5 +152,6 @@ pub fn parse(map: Str) -> Field {
   }
 
   first = rows.first() else fail MapError.no_plots
+  if spacing.find_uneven(lines) is some(index) { fail MapError.uneven_spacing(index + 1) }
   Field { width: first.size, rows }
 }

@@ -3,8 +3,15 @@ test "each mark is read as its kind of plot" {
     == [[:healthy, :stressed, :unobserved], [:stressed, :stressed, :healthy]]
 }
 
-test "spacing, line endings and blank lines around the map don't matter" {
-  map = each(". #\n?\t. ", ".#\r\n?.\r\n", "\u{feff}.#\n?.", "\n \n.#\n?.\n\n")
+test "even spacing, line endings and blank lines around the map don't matter" {
+  map = each(
+    ". #\n? . ",
+    ".\t#\n?\t. ",
+    "\u{feff} .#\n ?.",
+    ".#\r\n?.\r\n",
+    "\u{feff}.#\n?.",
+    "\n \n.#\n?.\n\n",
+  )
   expect parse(map) == parse(".#\n?.\n")
 }
 
@@ -33,8 +40,28 @@ test "any field reads back from its map" (width: Width, plots: List<[Plot; 8]>) 
   expect parse(map) == Field { width, rows }
 }
 
+// A second reading of the rule for spacing, in the owner's terms. Returns the number of the first
+// line that breaks it.
+fn first_uneven_line(map: Str) -> Int? {
+  var first_indent: Int? = none, first_way: Text? = none
+  for index, line in map.replace("\r\n", "\n").split('\n').list() {
+    blanks = line.split_in(ascii_set(".#?"))
+    if blanks.size == 1 { continue }
+    if first_indent is none { first_indent = blanks[0].size }
+    if first_indent != blanks[0].size { return index + 1 }
+    for between in blanks[1..blanks.size - 1] {
+      way: Text = if between.has('\t') { between.replace(" ", "") } else { between }
+      if first_way is none { first_way = way }
+      if way is not "" | " " | "\t" or first_way != way { return index + 1 }
+    }
+  }
+
+  none
+}
+
 // A second reading of the format, by text alone. Returns the rows' marks, or none for a bad map.
 fn marks_by_row(map: Str) -> List<Text>? {
+  if first_uneven_line(map) is not none { return none }
   packed = map.replace("\r\n", "\n").replace(" ", "")
   rows = packed.trim_chars("\n").split('\n').map(row => "{row}")
   is_valid = rows.all(row => row.size == rows[0].size and row.bytes.all(mark => ".#?".has(mark)))

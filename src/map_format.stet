@@ -59,7 +59,9 @@ pub spec fn is_written(line: [u8], at: Int) -> Bool {
   0 <= at < line.size and line[at] is not ' ' | '\t'
 }
 
-pub spec fn has_writing(line: [u8]) -> Bool { any at in 0..line.size { is_written(line, at) } }
+pub spec fn has_writing(line: [u8]) -> Bool {
+  any at in 0..line.size { is_written(line, at) }
+}
 
 // The plot at `right` is the next one after the plot at `left`.
 pub spec fn are_successive(line: [u8], left: Int, right: Int) -> Bool {
@@ -87,7 +89,9 @@ pub spec fn indent_of(line: [u8]) -> Int { line.find_where(byte => byte != ' ') 
 
 // One divider serves the whole map, and its rows all begin with the same number of spaces.
 pub spec fn is_evenly_spaced(lines: [Str]) -> Bool {
-  (any divider: Divider { every line in lines { is_divided_by(line, divider) } })
+  (any divider: Divider {
+    every line in lines { is_divided_by(line, divider) }
+  })
     and every line in lines, other in lines {
       if has_writing(line) and has_writing(other) { indent_of(line) == indent_of(other) }
     }
@@ -121,5 +125,11 @@ pub spec fn is_true_of(error: MapError, lines: [Str]) -> Bool {
       and not is_row(text)
       and (any above in 0..line - 1 { is_row(lines[above]) })
       and any below in line..lines.size { is_row(lines[below]) }
+    // The rows are of one width, so the first row shows how all the others should be divided.
+    :uneven_spacing(line) => 1 <= line <= lines.size
+      and is_one_block(lines)
+      and is_evenly_spaced(lines[..line - 1])
+      and not is_evenly_spaced(lines[..line])
+      and not has_empty_cell(lines[line - 1])
   }
 }
