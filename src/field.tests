@@ -28,16 +28,26 @@ test "a malformed map is refused" {
   expect parse("..\r..") fails :unknown_mark(1, '\r')
   expect parse("#\t.\n\t#\t.") fails :empty_cell(2)
   expect parse("#\t.\t.\n#\t \t.") fails :empty_cell(2)
+  expect parse("#\t.\n \t#\t.") fails :empty_cell(2)
+  expect parse("#\n# #") fails :uneven(2, 2, 1)
   expect parse("\n..\n...") fails :uneven(3, 3, 2)
   expect parse("..\n.") fails :uneven(2, 1, 2)
   expect parse("##\n\n\n##") fails :blank_line(2)
 }
 
-test "any field reads back from its map" (width: Width, plots: List<[Plot; 8]>) {
+test "any field reads back from its map, however it's divided and indented" (
+  width: Width,
+  plots: List<[Plot; 8]>,
+  indent: u8,
+) {
   if plots.is_empty() { return }
   rows = plots.map(row => copy row[..width])
-  map = rows.map(row => row.map(plot => "{plot.mark}").join("")).join("\n")
-  expect parse(map) == Field { width, rows }
+  for divider in ["", " ", "\t", "  \t "] {
+    for margin in ["", " ".repeat(indent)] {
+      map = rows.map(row => margin + row.map(plot => "{plot.mark}").join(divider)).join("\n")
+      expect parse(map) == Field { width, rows }
+    }
+  }
 }
 
 // A second reading of the rule for spacing, in the owner's terms. Returns the number of the first
@@ -79,6 +89,33 @@ test "every short text is read or refused as a second reading has it" {
     for choice in 0..pieces.size.pow(size) {
       map = List.filled_by(size, at => pieces[choice / pieces.size.pow(at) % pieces.size]).join("")
       expect (map, parsed_marks(map)) == (map, marks_by_row(map))
+    }
+  }
+}
+
+// Every way to write a row of this many plots, from a few indents, gaps and endings.
+fn spellings(width: Int) -> List<Text> {
+  var rows: List<Text> = ["#", " #", "  #"]
+  for _ in 1..width {
+    rows = rows.flat_map(row => ["", " ", "  ", "\t", " \t  "].map(gap => "{row}{gap}."))
+  }
+
+  rows.flat_map(row => ["", "  \t\t"].map(ending => "{row}{ending}"))
+}
+
+test "a map is refused at the first line that a second reading finds unevenly spaced" {
+  rows = spellings(each(1..=3))
+  for first in rows {
+    for other in rows {
+      map = " \t\n{first}\n{first}\n{other}\r\n{first}\n{other}\n   \n"
+      named: Int? = {
+        _ = parse(map)
+        none
+      } catch :uneven_spacing(line) {
+        line
+      }
+
+      expect (map, named) == (map, first_uneven_line(map))
     }
   }
 }

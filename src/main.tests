@@ -107,6 +107,18 @@ test "a map that isn't evenly spaced is refused, with the first line that isn't"
   })
 }
 
+test "an evenly spaced map gets the same report as when it's packed" with scenarios {
+  with_tool(() => {
+    (map, packed, odds) = each(
+      ("\n   # # # .  \r\n   . . ? .\r\n   . . . .\t\r\n \r\n", "###.\n..?.\n....", "4 in 165"),
+      (" #\t #\t.\t\t\n . \t? \t .\n .\t.\t#\n", "##.\n.?.\n..#", "22 in 56"),
+    )
+    spaced = run_command("-t 0.05 -", input: map)
+    expect spaced.exit_code == 0 and spaced.stdout.contains(" or more pairs: {odds}\n  Across")
+    expect spaced == run_command("-t 0.05 -", input: packed)
+  })
+}
+
 test "a character that looks like a space is named by its code" with scenarios {
   with_tool(() => {
     expect run_command("-t 0.05 -", input: "#\u{a0}#") == refusal(
