@@ -46,6 +46,7 @@ These hold for every map and threshold, whenever the run finishes. The proofs go
 - The threshold is exactly the number that was written. Every decimal or fraction between 0 and 1 that's written like `0.05`, `.05` or `1/20` is accepted, and nothing else.
 - A map is accepted just when it's well formed: it has only the three marks, spaces and tabs, and at least one row, its rows have the same number of plots and at most eight, no blank line comes between them, no empty cell comes before a plot, and it's evenly spaced. The field then has just the plots that were written, each in its place.
 - When a map is refused for one of those, it has that fault, on the line that was found. For spacing, that's the first line that breaks the rule.
+- The rows of an accepted map line up as they were typed: if two rows have no tabs, neither has a blank before or between its plots where the other has a plot.
 
 **The odds** (src/odds.stet and src/strip.stet, in the terms of src/placements.stet)
 - The pairs found are the stressed plots that are side by side in a row, or one above the other in a column. Nothing links through an unobserved plot or around an edge.
@@ -73,4 +74,4 @@ These hold for every map and threshold, whenever the run finishes. The proofs go
 - That a short chance is the least four-digit number that isn't below the exact one, has no trailing zeros, and has an exponent only below 0.000001.
 - That a run finishes and doesn't crash. Indexes, overflow and the helpers' `require` lines are checked at run time where the compiler can't prove them, so a slip there would stop the run, and not give a wrong number.
 
-The proofs rely on what Stet's libraries claim, as of big numbers and of splitting text into lines. In case a claim itself is wrong, the tests compare the odds and the printed report with trying every placement on small fields, and with a second method on large ones, and compare the map's reader with a second one on short texts. They also check that a spreadsheet's plots keep their places, whichever cells are empty.
+The proofs rely on what Stet's libraries claim, as of big numbers and of splitting text into lines. In case a claim itself is wrong, the tests compare the odds and the printed report with trying every placement on small fields, and with a second method on large ones, and compare the map's reader with a second one on short texts. They also check that the plots of a spreadsheet or a typed map keep their places, whichever are left blank, and that a field reads the same however it's evenly divided and indented.

@@ -4,6 +4,8 @@ import ./map_format {
   are_successive, has_writing, indent_of, is_divided_by, is_evenly_spaced, is_written, lies_between,
 }
 
+part proofs/spacing
+
 pub type Divider = nothing | space | tab
 
 fn is_mark(byte: u8) -> Bool { byte is not ' ' | '\t' }
