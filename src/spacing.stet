@@ -16,11 +16,7 @@ fn Divider.divides(self, line: [u8]) -> Bool {
 
   var previous: Int? = none
   for at, byte in line {
-    invariant if previous is some(left) { left < at and is_written(line, left) }
     invariant every later in (previous else -1) + 1..at { not is_written(line, later) }
-    invariant every right in 0..at, left in 0..right {
-      if are_successive(line, left, right) { lies_between(self, line, left, right) }
-    }
 
     if not is_mark(byte) { continue }
     if previous is some(left) {

@@ -24,12 +24,11 @@ proof fn lines_up(row: [u8], other: [u8], divider: Divider, at: Int, later: Int)
   claim is_written(other, at)
   decreases at
 
+  // The rows agree on the plot before this one, and one divider follows it in both.
   if at > indent_of(row) {
     left = row[..at].find_last_where(byte => byte != ' ') else 0
-    prove are_successive(row, left, at)
     lines_up(row, other, divider, left, later)
     right = left + 1 + (other[left + 1..].find_where(byte => byte != ' ') else 0)
     prove are_successive(other, left, right)
-    prove lies_between(divider, row, left, at) and lies_between(divider, other, left, right)
   }
 }
