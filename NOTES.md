@@ -4,8 +4,8 @@
 None.
 
 ## Rules that must always hold
-1. The odds are exact: every placement of the stressed plots is counted once, under the number of neighboring pairs that it really makes.
-2. The counted placements total exactly the number of ways to choose the stressed plots from the observed ones.
+1. The odds are exact: every placement of the stressed plots is counted once, under the number of neighboring pairs that it really makes. With zones, those are the placements that keep each zone's number of stressed plots, and no other is counted.
+2. The counted placements total exactly the number of ways to choose the stressed plots from the observed ones. With zones, that's the product of each zone's ways to choose its own.
 3. An unobserved plot never counts as healthy, and never links the plots on either side of it.
 4. A pair along a row is never counted across rows or the reverse, and the end of a row or a column isn't a neighbor of the start of the next.
 5. Clustering is declared when the exact tail chance is at or below the threshold that I chose beforehand, and only then. Rounding never decides.
@@ -13,11 +13,13 @@ None.
 7. A map that isn't evenly spaced is refused, and never closed up so that plots become neighbors.
 8. An evenly spaced map gets the same report, whichever of the three ways divides it and however far it's indented.
 9. When a map is refused for its spacing, the line that's named really breaks the rule.
+10. Zones never change the marked map or the pairs found, and a single zone gives the same odds as none.
+11. A zone map that doesn't fit the field is refused, and never guessed at.
 
 ## Other rules
 - A row is one line of the map, whichever way the crop's rows run.
-- The threshold applies to each direction by itself. The report has those two tests, and none of both directions together.
-- If `--threshold` is given twice, the last one is used, and the earlier one isn't checked.
+- The threshold applies to each direction by itself. The report has those two tests, each of the whole field, and none of both directions together or of one zone.
+- If `--threshold` or `--zones` is given twice, the last one is used, and the earlier one isn't checked.
 - A field's length has no limit. The times in README.md are good enough.
 - Only plots that share a side are neighbors. Diagonal ones aren't.
 - Blank lines before and after the map are ignored. One between rows is refused, since it might mean a gap in the field.
@@ -29,3 +31,8 @@ None.
 - A field with no stressed plots, no healthy ones or no observed ones has one placement, so its chance is 1 and it isn't clustered.
 - The short form of a chance has up to four significant digits. It's rounded up, and then says "just under". Below 0.000001 it has an exponent.
 - `--counts` lists every number of pairs from 0 to the most that any placement makes.
+- `Zones:` counts the different letters, and each has its line, even one with no observed plot. A plot with `?` is in no zone's line.
+- Every refusal of a zone map has the word "zones". One that's malformed, or has `?` for an observed plot, is named by its line in the file. One of the wrong size gets both sizes.
+- Only the first fault is reported, in this order: `-` for both files, an unreadable map, an unreadable zone file, a malformed map, a malformed zone map, its size, a `?` for an observed plot, and too much to count.
+- A zone map's row of more than eight plots is malformed, as a map's is, so it's refused by its line and not by the two sizes.
+- The limit of 20,000 applies whenever `--zones` is given, even to a single zone, and never without it.
