@@ -1,7 +1,7 @@
 // A surveyed field, and the map that the analyst writes it as.
 import ./map_format {
   ends_empty_cell, has_empty_cell, has_only_marks, has_stray, is_allowed, is_cell_blank_before,
-  is_true_of, is_well_formed, plots_of, plots_on, rows_on,
+  is_true_of, is_well_formed, marks_of, marks_on, plot_of, plots_on, rows_on,
 }
 import ./spacing
 
@@ -35,6 +35,23 @@ pub spec fn Field.is_healthy(self, row: Int, column: Int) -> Bool {
   0 <= row < @rows.size and 0 <= column < @width and @rows[row][column] == :healthy
 }
 
+// The two kinds of map have the same rules for lines, cells and spacing, and differ in their marks.
+pub table MapKind | advice: Str {
+  survey          | "isn't a plot: write . for healthy, # for stressed or ? for unobserved"
+  zones           | "isn't a zone: write a capital letter, A to Z, or ? for an unobserved plot"
+}
+
+fn MapKind.has_mark(self, mark: Char) -> Bool {
+  match self {
+    :survey => Plot.all.any(plot => plot.mark == mark)
+    :zones => mark is 'A'..='Z' | '?'
+  }
+}
+
+// A map's marks, and the number of blank lines above its first row.
+pub data Grid { start: Size, width: Width, rows: List<List<Char>> }
+  where every row in rows { row.size == width }
+
 pub type MapError =
   | no_plots
   | unknown_mark(line: Int, mark: Char)
@@ -49,11 +66,10 @@ fn named(mark: Char) -> Text {
   if mark is '!'..='~' { "'{mark}'" } else { "'{mark}' (U+{Int(mark).hex(4).upper_ascii()})" }
 }
 
-pub fn MapError.message(self) -> Text {
+pub fn MapError.message(self, kind: MapKind) -> Text {
   match self {
     :no_plots => "the map has no plots"
-    :unknown_mark(line, mark) => "line {line}: {named(mark)} isn't a plot: "
-      + "write . for healthy, # for stressed or ? for unobserved"
+    :unknown_mark(line, mark) => "line {line}: {named(mark)} {kind.advice}"
     :empty_cell(line) => "line {line}: an empty cell: remove the extra tab, or write ? for a gap"
     :too_wide(line, plots) => "line {line}: the row has {plots} plots, and the limit is {max_width}"
     :uneven(line, plots, width) =>
@@ -65,23 +81,22 @@ pub fn MapError.message(self) -> Text {
   }
 }
 
-fn parse_row(text: Str, line: Int) -> List<Plot> {
-  claim succeeds == has_only_marks(text)
-  claim if succeeds { result == plots_on(text) }
+fn parse_row(text: Str, line: Int, kind: MapKind) -> List<Char> {
+  claim succeeds == has_only_marks(text, kind)
+  claim if succeeds { result == marks_on(text) }
   claim if fails error {
-    error is :unknown_mark(named, mark) and named == line and has_stray(text, mark)
+    error is :unknown_mark(named, mark) and named == line and has_stray(text, mark, kind)
   }
 
-  var row = List<Plot>()
+  var row = List<Char>()
   for mark in text.chars {
-    invariant row + plots_of(_rest.chars.remaining()) == plots_on(text)
-    invariant has_only_marks(text) == every later in _rest.chars { is_allowed(later) }
+    invariant row + marks_of(_rest.chars.remaining()) == marks_on(text)
+    invariant has_only_marks(text, kind) == every later in _rest.chars { is_allowed(later, kind) }
     invariant every later in _rest.chars { text.chars.remaining().has(later) }
 
     if mark is ' ' | '\t' { continue }
-    plot =
-      Plot.all.first_where(kind => kind.mark == mark) else fail MapError.unknown_mark(line, mark)
-    row.push(plot)
+    if not kind.has_mark(mark) { fail MapError.unknown_mark(line, mark) }
+    row.push(mark)
   }
 
   row
@@ -114,14 +129,13 @@ fn skips_a_cell(text: [u8]) -> Bool {
 }
 
 // Reads a map that has a line for each row, and a mark for each plot.
-pub fn parse(map: Str) -> Field {
-  claim succeeds == is_well_formed(map.lines())
+pub fn parse_grid(map: Str, kind: MapKind) -> Grid {
+  claim succeeds == is_well_formed(map.lines(), kind)
   claim if succeeds { result.rows == rows_on(map.lines()) }
-  claim if fails error { is_true_of(error, map.lines()) }
+  claim if fails error { is_true_of(error, map.lines(), kind) }
 
   lines = map.lines()
-  var rows = List<List<Plot>>(), blank_line: Int? = none
-  spec var start = 0  // the number of blank lines above the first row
+  var rows = List<List<Char>>(), blank_line: Int? = none, start = 0
   for index, text in lines {
     invariant rows == rows_on(lines[..index])
     invariant 0 <= start and start + rows.size <= index
@@ -129,15 +143,15 @@ pub fn parse(map: Str) -> Field {
     invariant if blank_line is some(blank) { blank == start + rows.size + 1 }
     invariant if rows.is_empty() { start == index }
     invariant every at in 0..index {
-      plots_on(lines[at]).size == if start <= at < start + rows.size { rows[0].size } else { 0 }
+      marks_on(lines[at]).size == if start <= at < start + rows.size { rows[0].size } else { 0 }
     }
 
     line = index + 1
-    row = parse_row(text, line)
+    row = parse_row(text, line, kind)
     if skips_a_cell(text) { fail MapError.empty_cell(line) }
     if row.is_empty() {
       if not rows.is_empty() and blank_line is none { blank_line = line }
-      spec start += Int(rows.is_empty())
+      if rows.is_empty() { start += 1 }
       continue
     }
 
@@ -153,5 +167,21 @@ pub fn parse(map: Str) -> Field {
 
   first = rows.first() else fail MapError.no_plots
   if spacing.find_uneven(lines) is some(index) { fail MapError.uneven_spacing(index + 1) }
-  Field { width: first.size, rows }
+  Grid { start, width: first.size, rows }
+}
+
+fn plot_marked(mark: Char) -> Plot {
+  claim result == plot_of(mark)
+
+  Plot.all.first_where(plot => plot.mark == mark) else panic("the grid has only a survey's marks")
+}
+
+// Reads the map of a survey.
+pub fn parse(map: Str) -> Field {
+  claim succeeds == is_well_formed(map.lines(), :survey)
+  claim if succeeds { result.rows == plots_on(map.lines()) }
+  claim if fails error { is_true_of(error, map.lines(), :survey) }
+
+  grid = parse_grid(map, :survey)
+  Field { width: grid.width, rows: grid.rows.map(row => row.map(mark => plot_marked(mark))) }
 }

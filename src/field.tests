@@ -227,9 +227,35 @@ test "a refusal says which character is at fault, even one that can't be seen" (
       _ = parse("#{mark}#")
       "accepted"
     } catch e {
-      e.message()
+      e.message(:survey)
     }
 
     expect named_in(message) == mark
+  }
+}
+
+test "a zone map has capital letters and ?, and none of a survey's other marks" {
+  expect parse_grid("\n \nA ?\nM Z\n", :zones)
+    == Grid { start: 2, width: 2, rows: [['A', '?'], ['M', 'Z']] }
+  for mark in ['.', '#', 'a', 'z', '@', '[', '1', '\u{c4}', '\u{391}'] {
+    expect parse_grid("AA\nA{mark}", :zones) fails :unknown_mark(2, _)
+  }
+
+  expect parse(".A") fails :unknown_mark(1, 'A')
+}
+
+// Returns the shape of the map, or its fault.
+fn outcome(map: Str, kind: MapKind) -> Text {
+  grid = parse_grid(map, kind) catch e { return e.message(:survey) }
+  "{grid.rows.size} rows of {grid.width}, below {grid.start} lines"
+}
+
+test "every short zone map is read or refused just as a survey's map of that shape is" {
+  pieces = ["#", "?", "####", " ", "\t", "\n", "\r"]
+  for size in 0..=6 {
+    for choice in 0..pieces.size.pow(size) {
+      map = List.filled_by(size, at => pieces[choice / pieces.size.pow(at) % pieces.size]).join("")
+      expect (map, outcome(map.replace("#", "K"), :zones)) == (map, outcome(map, :survey))
+    }
   }
 }

@@ -3,7 +3,7 @@ import cli
 import io
 import system
 import ./field
-import ./map_format { is_well_formed, rows_on }
+import ./map_format { is_well_formed, plots_on }
 import ./report
 import ./report_format { is_report_of }
 import ./threshold { Threshold }
@@ -27,10 +27,10 @@ fn report_error(exit_code: u8, message: Str) -> u8 {
 
 // Prints the report on this map, or refuses it.
 fn answer(map: [u8], options: Options) -> u8 {
-  claim if map.utf8() is some(text) and is_well_formed(text.lines()) {
+  claim if map.utf8() is some(text) and is_well_formed(text.lines(), :survey) {
     result == output_lost
       or result == 0 and any surveyed: field.Field {
-        surveyed.rows == rows_on(text.lines())
+        surveyed.rows == plots_on(text.lines())
           and io.printed() is some(output)
           and is_report_of(output, surveyed, options.threshold, options.counts)
       }
@@ -41,7 +41,7 @@ fn answer(map: [u8], options: Options) -> u8 {
   claim if result == output_lost { io.with_stdout failed _ }
 
   text = map.utf8() else return report_error(bad_map, "the map isn't UTF-8 text")
-  surveyed = field.parse(text) catch e { return report_error(bad_map, e.message()) }
+  surveyed = field.parse(text) catch e { return report_error(bad_map, e.message(:survey)) }
   output = report.of(surveyed, options.threshold, with_counts: options.counts)
   io.with_stdout(print => print(output)) catch e {
     return report_error(output_lost, "the report is incomplete: {e}")

@@ -1,38 +1,46 @@
 // What a map says, and when it's well formed. These definitions never run. They spell out the marks
 // and the widest row for themselves, so that a slip in the reader's table or limit is caught.
-import ./field { MapError, Plot }
+import ./field { MapError, MapKind, Plot }
 import ./spacing { Divider }
 
-pub spec fn is_allowed(mark: Char) -> Bool { mark is '.' | '#' | '?' | ' ' | '\t' }
-
-spec fn plots_of_mark(mark: Char) -> [Plot] {
-  match mark {
-    '.' => [:healthy]
-    '#' => [:stressed]
-    '?' => [:unobserved]
-    else => []
+pub spec fn is_allowed(mark: Char, kind: MapKind) -> Bool {
+  match kind {
+    :survey => mark is '.' | '#' | '?' | ' ' | '\t'
+    :zones => mark is 'A'..='Z' | '?' | ' ' | '\t'
   }
 }
 
-pub spec fn plots_of(marks: [Char]) -> [Plot] { marks.flat_map(mark => plots_of_mark(mark)) }
-
-pub spec fn plots_on(line: Str) -> [Plot] { plots_of(line.chars.remaining()) }
-
-pub spec fn has_only_marks(line: Str) -> Bool {
-  every mark in line.chars { is_allowed(mark) }
+pub spec fn plot_of(mark: Char) -> Plot {
+  match mark {
+    '.' => :healthy
+    '#' => :stressed
+    else => :unobserved
+  }
 }
 
-pub spec fn is_row(line: Str) -> Bool { plots_on(line).size > 0 }
+pub spec fn marks_of(written: [Char]) -> [Char] { written.filter(mark => mark is not ' ' | '\t') }
 
-pub spec fn rows_on(lines: [Str]) -> [List<Plot>] {
-  lines.filter(line => is_row(line)).map(line => plots_on(line))
+pub spec fn marks_on(line: Str) -> [Char] { marks_of(line.chars.remaining()) }
+
+pub spec fn has_only_marks(line: Str, kind: MapKind) -> Bool {
+  every mark in line.chars { is_allowed(mark, kind) }
+}
+
+pub spec fn is_row(line: Str) -> Bool { marks_on(line).size > 0 }
+
+pub spec fn rows_on(lines: [Str]) -> [List<Char>] {
+  lines.filter(line => is_row(line)).map(line => marks_on(line))
+}
+
+pub spec fn plots_on(lines: [Str]) -> [List<Plot>] {
+  rows_on(lines).map(row => row.map(mark => plot_of(mark)))
 }
 
 // The rows are of one width, and every line between two rows is a row.
 pub spec fn is_one_block(lines: [Str]) -> Bool {
   every first in 0..lines.size, last in first..lines.size {
     if is_row(lines[first]) and is_row(lines[last]) {
-      every at in first..=last { plots_on(lines[at]).size == plots_on(lines[first]).size }
+      every at in first..=last { marks_on(lines[at]).size == marks_on(lines[first]).size }
     }
   }
 }
@@ -97,27 +105,27 @@ pub spec fn is_evenly_spaced(lines: [Str]) -> Bool {
     }
 }
 
-pub spec fn is_well_formed(lines: [Str]) -> Bool {
+pub spec fn is_well_formed(lines: [Str], kind: MapKind) -> Bool {
   (any line in lines { is_row(line) })
-    and (every line in lines { has_only_marks(line) and plots_on(line).size <= 8 })
+    and (every line in lines { has_only_marks(line, kind) and marks_on(line).size <= 8 })
     and (every line in lines { not has_empty_cell(line) })
     and is_one_block(lines)
     and is_evenly_spaced(lines)
 }
 
-pub spec fn has_stray(line: Str, mark: Char) -> Bool {
-  line.chars.remaining().has(mark) and not is_allowed(mark)
+pub spec fn has_stray(line: Str, mark: Char, kind: MapKind) -> Bool {
+  line.chars.remaining().has(mark) and not is_allowed(mark, kind)
 }
 
 // The map really has this fault, on the line that the error names. Lines are numbered from 1.
-pub spec fn is_true_of(error: MapError, lines: [Str]) -> Bool {
+pub spec fn is_true_of(error: MapError, lines: [Str], kind: MapKind) -> Bool {
   match error {
     :no_plots => not any text in lines { is_row(text) }
-    :unknown_mark(line, mark) => lines.get(line - 1) is some(text) and has_stray(text, mark)
+    :unknown_mark(line, mark) => lines.get(line - 1) is some(text) and has_stray(text, mark, kind)
     :empty_cell(line) => lines.get(line - 1) is some(text) and has_empty_cell(text)
-    :too_wide(line, plots) => lines.get(line - 1) is some(text) and plots_on(text).size == plots > 8
+    :too_wide(line, plots) => lines.get(line - 1) is some(text) and marks_on(text).size == plots > 8
     :uneven(line, plots, width) => lines.get(line - 1) is some(text)
-      and plots_on(text).size == plots
+      and marks_on(text).size == plots
       and rows_on(lines).first() is some(first)
       and first.size == width
       and plots != width
