@@ -15,8 +15,17 @@ pub table Plot | mark: Char {
 
 pub type Width = Int where 1 <= it <= max_width
 
-pub data Field { width: Width, rows: List<List<Plot>> }
-  where every row in rows { row.size == width }
+// Zones 1 to 26 have the letters A to Z. Without a zone map, all the plots share `no_zone`.
+pub type Zone = Int where 0 <= it < zone_count
+
+pub const zone_count = 27
+pub const no_zone: Zone = 0
+
+pub data Field { width: Width, rows: List<List<Plot>>, zones: List<List<Zone>>? = none }
+  where every row in rows { row.size == width },
+    if zones is some(zoned) {
+      zoned.size == rows.size and every row in zoned { row.size == width }
+    }
 
 // Returns how many of the field's plots are of this kind.
 pub fn Field.count(self, kind: Plot) -> Int {
@@ -179,7 +188,10 @@ fn plot_marked(mark: Char) -> Plot {
 // Reads the map of a survey.
 pub fn parse(map: Str) -> Field {
   claim succeeds == is_well_formed(map.lines(), :survey)
-  claim if succeeds { result.rows == plots_on(map.lines()) }
+  claim if succeeds {
+    result.rows == plots_on(map.lines()) and result.zones is none
+  }
+
   claim if fails error { is_true_of(error, map.lines(), :survey) }
 
   grid = parse_grid(map, :survey)

@@ -2,6 +2,7 @@
 // and the widest row for themselves, so that a slip in the reader's table or limit is caught.
 import ./field { MapError, MapKind, Plot }
 import ./spacing { Divider }
+import ./zones { ZoneError }
 
 pub spec fn is_allowed(mark: Char, kind: MapKind) -> Bool {
   match kind {
@@ -139,5 +140,42 @@ pub spec fn is_true_of(error: MapError, lines: [Str], kind: MapKind) -> Bool {
       and is_evenly_spaced(lines[..line - 1])
       and not is_evenly_spaced(lines[..line])
       and not has_empty_cell(lines[line - 1])
+  }
+}
+
+// ## The zone map
+
+pub spec fn zone_of(mark: Char) -> Int {
+  if mark is 'A'..='Z' { Int(mark) - 64 } else { 0 }
+}
+
+pub spec fn zones_on(lines: [Str]) -> [List<Int>] {
+  rows_on(lines).map(row => row.map(mark => zone_of(mark)))
+}
+
+// The zone map has a mark for each plot and no more, and a letter for each observed one.
+pub spec fn fits(lines: [Str], plots: [List<Plot>]) -> Bool {
+  marks = rows_on(lines)
+  is_well_formed(lines, :zones) and marks.size == plots.size and every row in 0..plots.size {
+    marks[row].size == plots[row].size and every column in 0..plots[row].size {
+      marks[row][column] != '?' or plots[row][column] == :unobserved
+    }
+  }
+}
+
+pub spec fn has_size<T: Exact>(rows: [List<T>], size: (Int, Int)) -> Bool {
+  rows.size == size.0 and every row in rows { row.size == size.1 }
+}
+
+// The zone map really has this fault. Lines and columns are numbered from 1.
+pub spec fn is_true_of_zones(error: ZoneError, lines: [Str], plots: [List<Plot>]) -> Bool {
+  match error {
+    :malformed(fault) => is_true_of(fault, lines, :zones)
+    :wrong_size(zoned, surveyed) =>
+      has_size(rows_on(lines), zoned) and has_size(plots, surveyed) and zoned != surveyed
+    :observed_without_zone(line, column) => lines.get(line - 1) is some(text)
+      and marks_on(text).get(column - 1) is some('?')
+      and plots.get(rows_on(lines[..line - 1]).size) is some(row)
+      and row.get(column - 1) is some(:healthy | :stressed)
   }
 }

@@ -1,0 +1,54 @@
+// Reads the map of the zones that were known before the survey, and fits it to the field.
+import ./field { Field, MapError, Zone, no_zone }
+import ./map_format { fits, is_true_of_zones, zone_of, zones_on }
+
+// A size is a number of rows and a number of columns.
+pub type ZoneError =
+  | malformed(MapError)
+  | wrong_size(zoned: (Int, Int), surveyed: (Int, Int))
+  | observed_without_zone(line: Int, column: Int)
+
+fn in_words(size: (Int, Int)) -> Text {
+  "{size.0.with_noun("row", "rows")} by {size.1.with_noun("column", "columns")}"
+}
+
+pub fn ZoneError.message(self) -> Text {
+  match self {
+    :malformed(fault) => "zones: {fault.message(:zones)}"
+    :wrong_size(zoned, surveyed) =>
+      "zones: the zone map is {in_words(zoned)}, but the field is {in_words(surveyed)}"
+    :observed_without_zone(line, column) =>
+      "zones: line {line}: the plot in column {column} was observed, so it needs a letter and not ?"
+  }
+}
+
+fn zone_marked(mark: Char) -> Zone {
+  claim result == zone_of(mark)
+
+  if mark is 'A'..='Z' { Int(mark) - 'A' + 1 } else { no_zone }
+}
+
+// Returns the field with the zones that this map gives it.
+pub fn add(surveyed: Field, map: Str) -> Field {
+  claim succeeds == fits(map.lines(), surveyed.rows)
+  claim if succeeds {
+    result.rows == surveyed.rows and result.zones is some(zoned) and zoned == zones_on(map.lines())
+  }
+
+  claim if fails error { is_true_of_zones(error, map.lines(), surveyed.rows) }
+
+  grid = field.parse_grid(map, :zones) catch e { fail ZoneError.malformed(e) }
+  if grid.rows.size != surveyed.rows.size or grid.width != surveyed.width {
+    fail ZoneError.wrong_size((grid.rows.size, grid.width), (surveyed.rows.size, surveyed.width))
+  }
+
+  for row, marks in grid.rows {
+    for column, mark in marks {
+      if mark == '?' and surveyed.rows[row][column] != :unobserved {
+        fail ZoneError.observed_without_zone(grid.start + row + 1, column + 1)
+      }
+    }
+  }
+
+  Field { ..surveyed, zones: grid.rows.map(marks => marks.map(mark => zone_marked(mark))) }
+}
