@@ -36,6 +36,54 @@ pub fn Field.count(self, kind: Plot) -> Int {
 
 pub spec fn Field.number_of(self, kind: Plot) -> Int { @rows.sum(row => row.count_of(kind)) }
 
+pub fn Field.zone_at(self, row: Size, column: Size) -> Zone {
+  require row < @rows.size, column < @width
+  claim result == @zone_of(row, column)
+
+  if @zones is some(zoned) { zoned[row][column] } else { no_zone }
+}
+
+pub spec fn Field.zone_of(self, row: Int, column: Int) -> Int {
+  if @zones is some(zoned) and 0 <= row < @rows.size and 0 <= column < @width {
+    zoned[row][column]
+  } else {
+    no_zone
+  }
+}
+
+// Returns how many of each zone's plots are of this kind.
+pub fn Field.count_by_zone(self, kind: Plot) -> List<Size> {
+  claim result == @by_zone(kind)
+
+  var counts = List.filled(zone_count, Size(0))
+  for row, plots in @rows {
+    for column, plot in plots {
+      if plot == kind { counts[@zone_at(row, column)] += 1 }
+    }
+  }
+
+  counts
+}
+
+pub spec fn Field.has_at(self, row: Int, column: Int, zone: Int, kind: Plot) -> Bool {
+  0 <= row < @rows.size
+    and 0 <= column < @width
+    and @rows[row][column] == kind
+    and @zone_of(row, column) == zone
+}
+
+pub spec fn Field.number_in_row(self, row: Int, zone: Int, kind: Plot) -> Int {
+  range_list(0, @width).count(column => @has_at(row, column, zone, kind))
+}
+
+pub spec fn Field.number_in(self, zone: Int, kind: Plot) -> Int {
+  range_list(0, @rows.size).sum(row => @number_in_row(row, zone, kind))
+}
+
+pub spec fn Field.by_zone(self, kind: Plot) -> [Int] {
+  range_list(0, zone_count).map(zone => @number_in(zone, kind))
+}
+
 pub spec fn Field.is_stressed(self, row: Int, column: Int) -> Bool {
   0 <= row < @rows.size and 0 <= column < @width and @rows[row][column] == :stressed
 }

@@ -1,6 +1,9 @@
 // Reads the map of the zones that were known before the survey, and fits it to the field.
 import ./field { Field, MapError, Zone, no_zone }
 import ./map_format { fits, is_true_of_zones, zone_of, zones_on }
+import ./splits
+
+pub const max_splits = 20_000
 
 // A size is a number of rows and a number of columns.
 pub type ZoneError =
@@ -51,4 +54,12 @@ pub fn add(surveyed: Field, map: Str) -> Field {
   }
 
   Field { ..surveyed, zones: grid.rows.map(marks => marks.map(mark => zone_marked(mark))) }
+}
+
+// The sweep's time and memory grow with the number of splits.
+pub fn are_too_much(zoned: Field) -> Bool {
+  claim result == (splits.number_of(zoned.by_zone(:stressed)) > 20_000)
+
+  count = splits.count(zoned.count_by_zone(:stressed)) else return true
+  count > max_splits
 }

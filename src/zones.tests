@@ -53,3 +53,26 @@ test "? is refused just for an observed plot, by its line in the file" (small: m
     }
   }
 }
+
+// A field of one column, in which the zones have these numbers of stressed plots.
+fn with_stressed(quotas: [Int]) -> Field {
+  var map = "", zones = ""
+  for at, quota in quotas {
+    map.add("#\n".repeat(quota) + ".\n?\n")
+    zones.add("{Char(u8('A' + at))}\n".repeat(quota + 2))
+  }
+
+  add(field.parse(map), zones)
+}
+
+test "zones are too much just when their product is over 20,000" {
+  expect not are_too_much(with_stressed([99, 0, 199]))
+  expect not are_too_much(with_stressed([19_999]))
+  expect not are_too_much(with_stressed(List.filled(26, 0)))
+  expect are_too_much(with_stressed([2, 58, 112]))  // 20,001
+  expect are_too_much(with_stressed([20_000]))
+}
+
+test "a product that would wrap round to 0 is still too much" {
+  expect are_too_much(with_stressed(List.filled(26, 7)))
+}
