@@ -1,10 +1,23 @@
 // What the counts mean. These definitions list every placement, one by one, and never run. The
 // claims of the sweep and the odds are stated in their terms.
-import ./field { Plot }
+import ./field { Plot, zone_count }
 
 pub spec fn stressed_in(strip: [Plot]) -> Int { strip.count(plot => plot == :stressed) }
 
 pub spec fn observed_in(strip: [Plot]) -> Int { strip.count(plot => plot != :unobserved) }
+
+// `zones` has the zone of each plot on the strip.
+pub spec fn in_zone(strip: [Plot], zones: [Int], zone: Int, kind: Plot) -> Int {
+  claim result >= 0
+
+  last = strip.last() else return 0
+  at = strip.size - 1
+  in_zone(strip[..at], zones, zone, kind) + Int(last == kind and zones.get(at) == zone)
+}
+
+pub spec fn by_zone(strip: [Plot], zones: [Int], kind: Plot) -> [Int] {
+  range_list(0, zone_count).map(zone => in_zone(strip, zones, zone, kind))
+}
 
 pub spec fn ends_stressed(strip: [Plot]) -> Bool { strip.last() is some(:stressed) }
 

@@ -1,7 +1,9 @@
 // Lays a field out as one strip of plots for each direction, so that two plots are neighbors in
 // that direction just when they're next to each other in the strip.
-import ./field { Field, Plot }
-import ./placements { ends_stressed, has_same_gaps, markings, observed_in, pairs_in, stressed_in }
+import ./field { Field, Plot, Zone, no_zone }
+import ./placements {
+  by_zone, ends_stressed, has_same_gaps, markings, observed_in, pairs_in, stressed_in,
+}
 
 part proofs/strip
 
@@ -39,9 +41,24 @@ pub spec fn lines_of(field: Field, direction: Direction) -> [List<Plot>] {
   }
 }
 
-pub spec fn laid_out(lines: [List<Plot>]) -> [Plot] {
+spec fn with_gaps<T: Exact>(lines: [List<T>], gap: T) -> [T] {
   last = lines.last() else return []
-  laid_out(lines[..lines.size - 1]) + last + [:unobserved]
+  with_gaps(lines[..lines.size - 1], gap) + last + [gap]
+}
+
+pub spec fn laid_out(lines: [List<Plot>]) -> [Plot] { with_gaps(lines, :unobserved) }
+
+spec fn zone_lines(field: Field, direction: Direction) -> [List<Int>] {
+  rows = range_list(0, field.rows.size)
+  columns = range_list(0, field.width)
+  match direction {
+    :along => rows.map(row => columns.map(column => field.zone_of(row, column)))
+    :across => columns.map(column => rows.map(row => field.zone_of(row, column)))
+  }
+}
+
+pub spec fn zones_laid_out(field: Field, direction: Direction) -> [Int] {
+  with_gaps(zone_lines(field, direction), no_zone)
 }
 
 fn columns(field: Field) -> List<List<Plot>> {
@@ -78,6 +95,34 @@ pub fn of(field: Field, direction: Direction) -> List<Plot> {
     :along => joined(field.rows)
     :across => joined(columns(field))
   }
+}
+
+// Returns the zone of each plot on the field's strip.
+pub fn zones_of(field: Field, direction: Direction) -> List<Zone> {
+  spec plots = laid_out(lines_of(field, direction))
+  claim result == zones_laid_out(field, direction) and result.size == plots.size
+
+  // Each zone has the plots that it has on the grid.
+  claim by_zone(plots, result, :stressed) == field.by_zone(:stressed)
+  claim by_zone(plots, result, :healthy) == field.by_zone(:healthy)
+
+  is_along = direction == :along
+  (lines, length) = if is_along {
+    (field.rows.size, field.width)
+  } else {
+    (field.width, field.rows.size)
+  }
+
+  var zones = List<Zone>()
+  for line in 0..lines {
+    for at in 0..length {
+      zones.push(if is_along { field.zone_at(line, at) } else { field.zone_at(at, line) })
+    }
+
+    zones.push(no_zone)
+  }
+
+  zones
 }
 
 // The other field differs at most in which of the observed plots are stressed.
