@@ -84,6 +84,10 @@ pub spec fn Field.by_zone(self, kind: Plot) -> [Int] {
   range_list(0, zone_count).map(zone => @number_in(zone, kind))
 }
 
+pub spec fn Field.observed_by_zone(self) -> [Int] {
+  range_list(0, zone_count).map(zone => @number_in(zone, :healthy) + @number_in(zone, :stressed))
+}
+
 pub spec fn Field.is_stressed(self, row: Int, column: Int) -> Bool {
   0 <= row < @rows.size and 0 <= column < @width and @rows[row][column] == :stressed
 }

@@ -12,6 +12,26 @@ pub fn SmallField.field(self) -> Field {
   Field { width: @width, rows }
 }
 
+// The letters that a small field's zone map is drawn from.
+pub data SmallZones { letters: [u8; 12], variety: u8 }
+
+// Returns a zone map that fits the field. It has up to five letters, and ? for some unobserved
+// plots.
+pub fn SmallZones.map_for(self, field: Field) -> Text {
+  var map = ""
+  for row, plots in field.rows {
+    for column, plot in plots {
+      drawn = Int(@letters[row * field.width + column])
+      letter = "ZACMB"[drawn % (1 + @variety % 5)]
+      map.push_char(if plot == :unobserved and drawn % 7 < 3 { '?' } else { Char(letter) })
+    }
+
+    map.push('\n')
+  }
+
+  map
+}
+
 // Returns the row and column of each plot that passes the test.
 pub fn positions(field: Field, passes: fn(Plot) -> Bool) -> List<(Int, Int)> {
   var found = List<(Int, Int)>()
@@ -31,10 +51,18 @@ pub fn pairs_among(chosen: [(Int, Int)], direction: Direction) -> Int {
   })
 }
 
-// Returns the number of pairs in each placement of as many stressed plots as the field has.
+// Returns the zones of these plots, in order. Without a zone map, they're all the same.
+fn zones_among(field: Field, chosen: [(Int, Int)]) -> List<Int> {
+  chosen
+    .map(((row, column)) => if field.zones is some(zones) { Int(zones[row][column]) } else { 0 })
+    .sorted()
+}
+
+// Returns the number of pairs in each placement that has as many stressed plots in each zone as the
+// field has.
 pub fn pairs_of_each_placement(field: Field, direction: Direction) -> List<Int> {
   observed = positions(field, plot => plot != :unobserved)
-  stressed = positions(field, plot => plot == :stressed).size
+  stressed = zones_among(field, positions(field, plot => plot == :stressed))
   var found = List<Int>()
   for subset in 0..1 << observed.size {
     var chosen = List<(Int, Int)>()
@@ -42,7 +70,9 @@ pub fn pairs_of_each_placement(field: Field, direction: Direction) -> List<Int> 
       if ((subset >> bit) & 1) == 1 { chosen.push(position) }
     }
 
-    if chosen.size == stressed { found.push(pairs_among(chosen, direction)) }
+    if chosen.size == stressed.size and zones_among(field, chosen) == stressed {
+      found.push(pairs_among(chosen, direction))
+    }
   }
 
   found

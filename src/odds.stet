@@ -1,8 +1,9 @@
 // Tests a field for clustering in one direction.
 import big { Nat }
-import ./field { Field, Plot }
+import ./field { Field, Plot, zone_count }
 import ./placements {
-  choose, markings, observed_in, pairs_in, stressed_in, with_at_least, with_pairs,
+  by_zone, choose_in_each, has_zones, keeps, markings, observed_by_zone, pairs_in, with_at_least,
+  with_pairs,
 }
 import ./strip { Direction }
 import ./sweep { count_at }
@@ -32,30 +33,30 @@ fn tail(counts: [Nat], least: Size) -> Nat {
 }
 
 // The rule: the chance of at least as many pairs as these plots make is at or below the threshold.
-spec fn shows_clustering(plots: [Plot], threshold: Threshold) -> Bool {
-  stressed = stressed_in(plots)
+spec fn shows_clustering(plots: [Plot], zones: [Int], threshold: Threshold) -> Bool {
+  quotas = by_zone(plots, zones, :stressed)
   threshold.covers(
-    with_at_least(plots, stressed, pairs_in(plots)),
-    choose(observed_in(plots), stressed),
+    with_at_least(plots, zones, quotas, pairs_in(plots)),
+    choose_in_each(observed_by_zone(plots, zones), quotas),
   )
 }
 
 pub fn of(field: Field, direction: Direction, threshold: Threshold) -> Odds {
   spec surveyed = strip.laid_out(strip.lines_of(field, direction))
-  spec placed = field.rows.sum(row => stressed_in(row))
-  spec observed = field.rows.sum(row => observed_in(row))
+  spec zoned = strip.zones_laid_out(field, direction)
+  spec placed = field.by_zone(:stressed)
   claim result.pairs == strip.grid_pairs(field, direction)
   claim every made: Int {
-    count_at(result.counts, made) == with_pairs(surveyed, placed, made)
+    count_at(result.counts, made) == with_pairs(surveyed, zoned, placed, made)
   }
 
   // The counts end at the most pairs that any placement makes.
-  claim with_pairs(surveyed, placed, result.counts.size - 1) > 0
+  claim with_pairs(surveyed, zoned, placed, result.counts.size - 1) > 0
 
-  claim result.as_clustered.value() == with_at_least(surveyed, placed, result.pairs)
+  claim result.as_clustered.value() == with_at_least(surveyed, zoned, placed, result.pairs)
   claim result.total.value() == result.counts.sum(count => count.value())
-  claim result.total.value() == choose(observed, placed)
-  claim result.is_clustered == shows_clustering(surveyed, threshold)
+  claim result.total.value() == choose_in_each(field.observed_by_zone(), placed)
+  claim result.is_clustered == shows_clustering(surveyed, zoned, threshold)
 
   // The field is one of its own placements, so its chance is never 0.
   claim 0 < result.as_clustered.value() <= result.total.value()
@@ -64,12 +65,13 @@ pub fn of(field: Field, direction: Direction, threshold: Threshold) -> Odds {
   claim if result.is_clustered { result.pairs > 0 }
 
   plots = strip.of(field, direction)
-  stressed = plots.count(plot => plot == :stressed)
+  zones = strip.zones_of(field, direction)
+  quotas = field.count_by_zone(:stressed)
   pairs = strip.count_pairs(plots)
-  counts = sweep.count_placements(plots, stressed)
-  proof counts_add_up_to_tail(counts, plots, stressed, pairs)
-  proof counts_add_up_to_tail(counts, plots, stressed, 0)
-  proof placements.total_is_ways_to_choose(plots, stressed)
+  counts = sweep.count_placements(plots, zones, quotas)
+  proof counts_add_up_to_tail(counts, plots, zones, quotas, pairs)
+  proof counts_add_up_to_tail(counts, plots, zones, quotas, 0)
+  proof placements.total_is_ways_to_choose(plots, zones, quotas)
   proof placements.is_own_marking(plots)
 
   as_clustered = tail(counts, pairs)
@@ -78,15 +80,22 @@ pub fn of(field: Field, direction: Direction, threshold: Threshold) -> Odds {
   Odds { pairs, counts, as_clustered, total, is_clustered }
 }
 
-// If the stressed plots are scattered at random, the chance of a false alarm in a direction is at
-// or below the threshold.
-pub proof fn false_alarms_are_rare(plots: [Plot], stressed: Int, threshold: Threshold) {
+// If the stressed plots are scattered at random within their zones, the chance of a false alarm in
+// a direction is at or below the threshold.
+pub proof fn false_alarms_are_rare(
+  plots: [Plot],
+  zones: [Int],
+  quotas: [Int],
+  threshold: Threshold,
+) {
   spec alarms = markings(plots).count(marking => {
-    stressed_in(marking) == stressed and shows_clustering(marking, threshold)
+    keeps(marking, zones, quotas) and shows_clustering(marking, zones, threshold)
   })
 
-  claim threshold.covers(alarms, choose(observed_in(plots), stressed))
+  require has_zones(plots, zones), quotas.size == zone_count
 
-  placements.total_is_ways_to_choose(plots, stressed)
-  alarms_from(plots, stressed, threshold, 0)
+  claim threshold.covers(alarms, choose_in_each(observed_by_zone(plots, zones), quotas))
+
+  placements.total_is_ways_to_choose(plots, zones, quotas)
+  alarms_from(plots, zones, quotas, threshold, 0)
 }

@@ -1,5 +1,6 @@
 import ./field
 import ./model
+import ./zones
 
 fn threshold(written: Str) -> Threshold {
   Threshold.read(written) else panic("the test's threshold is valid")
@@ -45,4 +46,24 @@ test "the odds and the verdict agree with trying every placement" (
   expect odds.pairs == pairs
   expect "{odds.as_clustered}/{odds.total}" == "{as_clustered}/{tried.size}"
   expect odds.is_clustered == (100 * as_clustered <= percent * tried.size)
+}
+
+test "zones never change the pairs found, and a single one doesn't change the odds" (
+  small: model.SmallField,
+  drawn: model.SmallZones,
+  direction: Direction,
+) {
+  surveyed = small.field()
+  plain = of(surveyed, direction, threshold("0.3"))
+  expect of(zones.add(surveyed, drawn.map_for(surveyed)), direction, threshold("0.3")).pairs
+    == plain.pairs
+
+  single = model.SmallZones { ..drawn, variety: 0 }.map_for(surveyed)
+  expect of(zones.add(surveyed, single), direction, threshold("0.3")) == plain
+}
+
+test "zones that are drawn around the stressed plots explain any patch away" {
+  zoned = zones.add(field.parse("####\n....\n...."), "AAAA\nBBBB\nBBBB")
+  odds = of(zoned, :along, threshold("0.999999"))
+  expect "{odds.pairs}: {odds.as_clustered}/{odds.total} {odds.is_clustered}" == "3: 1/1 false"
 }

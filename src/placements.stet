@@ -1,6 +1,7 @@
 // What the counts mean. These definitions list every placement, one by one, and never run. The
 // claims of the sweep and the odds are stated in their terms.
 import ./field { Plot, zone_count }
+import ./splits { one_fewer_in }
 
 pub spec fn stressed_in(strip: [Plot]) -> Int { strip.count(plot => plot == :stressed) }
 
@@ -17,6 +18,15 @@ pub spec fn in_zone(strip: [Plot], zones: [Int], zone: Int, kind: Plot) -> Int {
 
 pub spec fn by_zone(strip: [Plot], zones: [Int], kind: Plot) -> [Int] {
   range_list(0, zone_count).map(zone => in_zone(strip, zones, zone, kind))
+}
+
+pub spec fn observed_by_zone(strip: [Plot], zones: [Int]) -> [Int] {
+  range_list(0, zone_count)
+    .map(zone => in_zone(strip, zones, zone, :healthy) + in_zone(strip, zones, zone, :stressed))
+}
+
+pub spec fn has_zones(strip: [Plot], zones: [Int]) -> Bool {
+  strip.size <= zones.size and every zone in zones { 0 <= zone < zone_count }
 }
 
 pub spec fn ends_stressed(strip: [Plot]) -> Bool { strip.last() is some(:stressed) }
@@ -42,14 +52,19 @@ pub spec fn markings(strip: [Plot]) -> [List<Plot>] {
   each_followed_by(before, :healthy) + each_followed_by(before, :stressed)
 }
 
-// The number of placements of this many stressed plots that make just this many pairs.
-pub spec fn with_pairs(strip: [Plot], stressed: Int, pairs: Int) -> Int {
-  markings(strip).count(marking => stressed_in(marking) == stressed and pairs_in(marking) == pairs)
+// Each zone has its quota of stressed plots.
+pub spec fn keeps(marking: [Plot], zones: [Int], quotas: [Int]) -> Bool {
+  by_zone(marking, zones, :stressed) == quotas
 }
 
-// The number of placements of this many stressed plots that make at least this many pairs.
-pub spec fn with_at_least(strip: [Plot], stressed: Int, pairs: Int) -> Int {
-  markings(strip).count(marking => stressed_in(marking) == stressed and pairs_in(marking) >= pairs)
+// The number of placements that keep these quotas, and make just this many pairs.
+pub spec fn with_pairs(strip: [Plot], zones: [Int], quotas: [Int], pairs: Int) -> Int {
+  markings(strip).count(marking => keeps(marking, zones, quotas) and pairs_in(marking) == pairs)
+}
+
+// The number of placements that keep these quotas, and make at least this many pairs.
+pub spec fn with_at_least(strip: [Plot], zones: [Int], quotas: [Int], pairs: Int) -> Int {
+  markings(strip).count(marking => keeps(marking, zones, quotas) and pairs_in(marking) >= pairs)
 }
 
 // The number of ways to choose some things from a set, by Pascal's rule.
@@ -57,23 +72,29 @@ pub spec fn choose(from: Int, chosen: Int) -> Int {
   if from <= 0 { Int(chosen == 0) } else { choose(from - 1, chosen) + choose(from - 1, chosen - 1) }
 }
 
-// There are as many placements as ways to choose the stressed plots from the observed ones.
-pub proof fn total_is_ways_to_choose(strip: [Plot], stressed: Int) {
-  claim with_at_least(strip, stressed, 0) == choose(observed_in(strip), stressed)
-
-  if strip.size > 0 {
-    before = strip[..strip.size - 1]
-    total_is_ways_to_choose(before, stressed)
-    total_is_ways_to_choose(before, stressed - 1)
-    stressed_counts_shift(markings(before), :healthy, stressed)
-    stressed_counts_shift(markings(before), :stressed, stressed)
-    stressed_counts_shift(markings(before), :unobserved, stressed)
-  }
+// The product of each zone's ways to choose.
+pub spec fn choose_in_each(from: [Int], chosen: [Int]) -> Int {
+  if from.size == 0 or chosen.size == 0 { return 1 }
+  choose(from[0], chosen[0]) * choose_in_each(from[1..], chosen[1..])
 }
 
-proof fn stressed_counts_shift(listed: [List<Plot>], plot: Plot, stressed: Int) {
-  claim each_followed_by(listed, plot).count(marking => stressed_in(marking) == stressed)
-    == listed.count(marking => stressed_in(marking) == stressed - Int(plot == :stressed))
+// There are as many placements as ways to choose each zone's stressed plots from its observed ones.
+pub proof fn total_is_ways_to_choose(strip: [Plot], zones: [Int], quotas: [Int]) {
+  require has_zones(strip, zones), quotas.size == zone_count
+  claim with_at_least(strip, zones, quotas, 0)
+    == choose_in_each(observed_by_zone(strip, zones), quotas)
+}
+
+pub proof fn marking_grows(marking: [Plot], plot: Plot, zones: [Int], split: [Int]) {
+  spec zone = if plot == :stressed { zones.get(marking.size) else -1 } else { -1 }
+  claim keeps(marking + [plot], zones, split) == keeps(marking, zones, one_fewer_in(split, zone))
+  claim pairs_in(marking + [plot])
+    == pairs_in(marking) + Int(plot == :stressed and ends_stressed(marking))
+  claim ends_stressed(marking + [plot]) == (plot == :stressed)
+}
+
+pub proof fn markings_are_as_long(strip: [Plot]) {
+  claim every marking in markings(strip) { marking.size == strip.size }
 }
 
 // The marking has the strip's unobserved plots, and no others.

@@ -3,8 +3,8 @@
 import ./chance
 import ./drawing
 import ./field { Field, Plot }
-import ./placements { choose, observed_in, stressed_in, with_at_least, with_pairs }
-import ./strip { Direction, grid_pairs }
+import ./placements { choose_in_each, with_at_least, with_pairs }
+import ./strip { Direction, grid_pairs, zones_laid_out }
 import ./threshold { Threshold }
 
 // ## The numbers
@@ -13,18 +13,23 @@ spec fn plots_of(field: Field, direction: Direction) -> [Plot] {
   strip.laid_out(strip.lines_of(field, direction))
 }
 
-spec fn placed(field: Field) -> Int { field.rows.sum(row => stressed_in(row)) }
+spec fn placed(field: Field) -> [Int] { field.by_zone(:stressed) }
 
 pub spec fn all_placements(field: Field) -> Int {
-  choose(field.rows.sum(row => observed_in(row)), placed(field))
+  choose_in_each(field.observed_by_zone(), placed(field))
 }
 
 pub spec fn making(field: Field, direction: Direction, pairs: Int) -> Int {
-  with_pairs(plots_of(field, direction), placed(field), pairs)
+  with_pairs(plots_of(field, direction), zones_laid_out(field, direction), placed(field), pairs)
 }
 
 pub spec fn as_clustered(field: Field, direction: Direction) -> Int {
-  with_at_least(plots_of(field, direction), placed(field), grid_pairs(field, direction))
+  with_at_least(
+    plots_of(field, direction),
+    zones_laid_out(field, direction),
+    placed(field),
+    grid_pairs(field, direction),
+  )
 }
 
 pub spec fn is_clustered(field: Field, direction: Direction, threshold: Threshold) -> Bool {

@@ -17,6 +17,10 @@ pub spec fn numbered(index: Int, quotas: [Int]) -> [Int] {
   [index % (max(quota, 0) + 1)] + numbered(index / (max(quota, 0) + 1), quotas[1..])
 }
 
+pub spec fn one_fewer_in(split: [Int], zone: Int) -> [Int] {
+  if 0 <= zone < split.size { split.with_item_at(zone, split[zone] - 1) } else { split }
+}
+
 // Returns how many splits there are, or none if that's too many for an Int.
 pub fn count(quotas: [Size]) -> Int? {
   claim if result is some(splits) {

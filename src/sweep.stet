@@ -1,14 +1,15 @@
 // Counts the placements of stressed plots on a strip by their pairs, without listing them.
 //
 // The sweep takes in one plot at a time. All that the next plot needs to know of a placement so far
-// is how many stressed plots and pairs it has, and whether its last plot is stressed, so placements
-// that agree on those are counted together.
+// is how many stressed plots it has in each zone, how many pairs it makes, and whether its last
+// plot is stressed, so placements that agree on those are counted together.
 import big { Nat }
 import parallel
-import ./field { Plot }
+import ./field { Plot, Zone, zone_count }
 import ./placements {
-  each_followed_by, ends_stressed, markings, observed_in, pairs_in, stressed_in, with_pairs,
+  each_followed_by, ends_stressed, keeps, markings, observed_by_zone, pairs_in, with_pairs,
 }
+import ./splits { Wheel, numbered, one_fewer_in }
 
 part proofs/sweep
 
@@ -21,8 +22,8 @@ pub spec fn is_trimmed(counts: [Nat]) -> Bool {
   counts.size == 0 or counts[counts.size - 1].value() > 0
 }
 
-// The placements so far that have one number of stressed plots. Each list is indexed by the number
-// of pairs.
+// The placements so far that have one split of stressed plots among the zones. Each list is indexed
+// by the number of pairs.
 data Tally {
   closed: List<Nat> = [],  // The last plot isn't stressed.
   open: List<Nat> = [],    // The last plot is stressed, so the next can pair with it.
@@ -43,65 +44,102 @@ fn merged(first: [Nat], second: [Nat], extra_pairs: Size) -> List<Nat> {
   })
 }
 
-// Returns the tally for this many stressed plots, once `plot` has been taken in.
-fn next_tally(tallies: [Tally], stressed: Size, plot: Plot) -> Tally {
-  require stressed < tallies.size
-  claim every swept: List<Plot> {
-    if is_tally_of(tallies[stressed], swept, stressed)
+// Returns the tally for one split, once a plot of the wheel's zone has been taken in.
+fn next_tally(tallies: [Tally], split: Size, plot: Plot, wheel: Wheel) -> Tally {
+  require split < tallies.size
+  claim every swept: List<Plot>, zones: List<Zone>, quotas: List<Size> {
+    if quotas.size == zone_count
+        and swept.size < zones.size
+        and wheel.is_of(quotas, zones[swept.size])
+        and is_tally_of(tallies[split], swept, zones, numbered(split, quotas))
         and (plot == :unobserved
-          or stressed == 0
-          or is_tally_of(tallies[stressed - 1], swept, stressed - 1)) {
-      is_tally_of(result, swept + [plot], stressed)
+          or wheel.placed(split) == 0
+          or split >= wheel.step
+            and is_tally_of(
+              tallies[split - wheel.step],
+              swept,
+              zones,
+              numbered(split - wheel.step, quotas),
+            )) {
+      is_tally_of(result, swept + [plot], zones, numbered(split, quotas))
     }
   } by {
+    spec placed = numbered(split, quotas)
+    spec after = markings(swept + [plot])
     prove every pairs: Int {
-      count_at(result.closed, pairs) == matching(markings(swept + [plot]), stressed, pairs, false)
-        and count_at(result.open, pairs)
-          == matching(markings(swept + [plot]), stressed, pairs, true)
+      count_at(result.closed, pairs) == matching(after, zones, placed, pairs, false)
+        and count_at(result.open, pairs) == matching(after, zones, placed, pairs, true)
     } by {
-      one_more_plot(swept, plot, stressed, pairs)
+      one_more_plot(swept, plot, zones, placed, pairs)
     }
   }
 
-  closed = merged(tallies[stressed].closed, tallies[stressed].open, extra_pairs: 0)
-  if plot == :unobserved or stressed == 0 { return Tally { closed } }
-  one_fewer = tallies[stressed - 1]
+  closed = merged(tallies[split].closed, tallies[split].open, extra_pairs: 0)
+  if plot == :unobserved or wheel.placed(split) == 0 { return Tally { closed } }
+  one_fewer = tallies[split - wheel.step]
   Tally { closed, open: merged(one_fewer.closed, one_fewer.open, extra_pairs: 1) }
 }
 
-// Counts the ways to place this many stressed plots on the strip's observed plots. The result is
+fn count_observed(strip: [Plot], zones: [Zone]) -> List<Int> {
+  require zones.size == strip.size
+  claim result == observed_by_zone(strip, zones)
+
+  var counts = List.filled(zone_count, 0)
+  for at, plot in strip {
+    invariant counts == observed_by_zone(strip[..at], zones)
+
+    if plot != :unobserved { counts[zones[at]] += 1 }
+  }
+
+  counts
+}
+
+// Counts the ways to place each zone's quota of stressed plots on its observed plots. The result is
 // indexed by the number of pairs that they make, and there are no ways past its end.
-pub fn count_placements(strip: [Plot], stressed: Size) -> List<Nat> {
+pub fn count_placements(strip: [Plot], zones: [Zone], quotas: [Size]) -> List<Nat> {
+  require zones.size == strip.size, quotas.size == zone_count
   claim every pairs: Int {
-    count_at(result, pairs) == with_pairs(strip, stressed, pairs)
+    count_at(result, pairs) == with_pairs(strip, zones, quotas, pairs)
   }
 
   claim is_trimmed(result)
 
-  var tallies = List.filled(stressed + 1, Tally {})
+  split_count = splits.count(quotas) else panic("there are few enough splits to number")
+  var tallies = List.filled(split_count, Tally {})
   tallies[0].closed.push(Nat.from_u64(1))
-  var plots_left = strip.count(plot => plot != :unobserved)
+  var plots_left = count_observed(strip, zones)
   for at, plot in strip {
-    invariant tallies.size == stressed + 1 and plots_left == observed_in(strip[at..])
-    invariant every placed in 0..=stressed {
-      if placed + plots_left >= stressed { is_tally_of(tallies[placed], strip[..at], placed) }
+    invariant tallies.size == split_count and plots_left.size == zone_count
+    invariant every zone in 0..zone_count {
+      plots_left[zone]
+        == observed_by_zone(strip, zones)[zone] - observed_by_zone(strip[..at], zones)[zone]
+    }
+
+    invariant every split in 0..split_count {
+      if can_finish(numbered(split, quotas), plots_left, quotas) {
+        is_tally_of(tallies[split], strip[..at], zones, numbered(split, quotas))
+      }
     }
 
     prove strip[..at + 1] == strip[..at] + [plot]
-    if plot != :unobserved { plots_left -= 1 }
+    zone = zones[at]
+    wheel = splits.wheel(quotas, zone)
+    if plot != :unobserved { plots_left[zone] -= 1 }
 
-    // A placement is dropped once there are too few plots left for it to be finished.
-    tallies = parallel.filled_by(stressed + 1, placed => {
-      if placed + plots_left < stressed { Tally {} } else { next_tally(tallies, placed, plot) }
+    // A placement is dropped once its zone has too few plots left for it to be finished.
+    least = wheel.quota - plots_left[zone]
+    tallies = parallel.filled_by(split_count, split => {
+      if wheel.placed(split) < least { Tally {} } else { next_tally(tallies, split, plot, wheel) }
     })
   }
 
+  finished = tallies[split_count - 1]
   prove every pairs: Int {
-    with_pairs(strip, stressed, pairs)
-      == count_at(tallies[stressed].closed, pairs) + count_at(tallies[stressed].open, pairs)
+    with_pairs(strip, zones, quotas, pairs)
+      == count_at(finished.closed, pairs) + count_at(finished.open, pairs)
   } by {
-    open_or_closed(strip, stressed, pairs)
+    open_or_closed(strip, zones, quotas, pairs)
   }
 
-  merged(tallies[stressed].closed, tallies[stressed].open, extra_pairs: 0)
+  merged(finished.closed, finished.open, extra_pairs: 0)
 }

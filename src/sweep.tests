@@ -1,11 +1,15 @@
 import ./field
 import ./model
 import ./strip
+import ./zones
+
+fn swept(surveyed: field.Field, direction: strip.Direction) -> List<Nat> {
+  quotas = surveyed.count_by_zone(:stressed)
+  count_placements(strip.of(surveyed, direction), strip.zones_of(surveyed, direction), quotas)
+}
 
 fn counts(map: Str, direction: strip.Direction) -> List<Text> {
-  surveyed = field.parse(map)
-  found = count_placements(strip.of(surveyed, direction), surveyed.count(:stressed))
-  found.map(count => count.decimal())
+  swept(field.parse(map), direction).map(count => count.decimal())
 }
 
 test "placements that can be counted by hand" {
@@ -22,15 +26,32 @@ test "there's one placement if no plot is stressed, or all are" {
   expect counts("###", :along) == ["0", "0", "1"]
 }
 
+test "a pair counts even where a border runs through it" {
+  zoned = zones.add(field.parse("#.#."), "AABB")
+  expect swept(zoned, :along).map(count => count.decimal()) == ["3", "1"]
+}
+
+fn check_against_trying(surveyed: field.Field, direction: strip.Direction) {
+  tried = model.pairs_of_each_placement(surveyed, direction)
+  most = tried.max() else panic("a field is one of its own placements")
+  expect swept(surveyed, direction)
+    == List.filled_by(most + 1, pairs => Nat.from_u64(u64(tried.count(made => made == pairs))))
+}
+
 test "the sweep agrees with trying every placement" (
   small: model.SmallField,
   direction: strip.Direction,
 ) {
+  check_against_trying(small.field(), direction)
+}
+
+test "with zones, it agrees with trying every placement that keeps them" (
+  small: model.SmallField,
+  drawn: model.SmallZones,
+  direction: strip.Direction,
+) {
   surveyed = small.field()
-  tried = model.pairs_of_each_placement(surveyed, direction)
-  most = tried.max() else panic("a field is one of its own placements")
-  expect count_placements(strip.of(surveyed, direction), surveyed.count(:stressed))
-    == List.filled_by(most + 1, pairs => Nat.from_u64(u64(tried.count(made => made == pairs))))
+  check_against_trying(zones.add(surveyed, drawn.map_for(surveyed)), direction)
 }
 
 fn choose(from: Int, chosen: Int) -> Nat {
@@ -48,7 +69,9 @@ fn choose(from: Int, chosen: Int) -> Nat {
 // then make k - r pairs.
 test "counts beyond 128 bits match the formula for runs in a line" {
   stressed = each(1, 50, 75, 149)
-  expect count_placements(List.filled(150, Plot.healthy), stressed)
+  quotas =
+    List.filled_by(zone_count, zone => Size(if zone == field.no_zone { stressed } else { 0 }))
+  expect count_placements(List.filled(150, Plot.healthy), List.filled(150, field.no_zone), quotas)
     == List.filled_by(stressed, pairs => {
       runs = stressed - pairs
       choose(stressed - 1, runs - 1).mul(choose(150 - stressed + 1, runs))

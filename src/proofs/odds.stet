@@ -1,60 +1,68 @@
 // Why adding up the sweep's counts gives the tails that the claims name.
 part of odds
 
-proof fn tail_splits(plots: [Plot], stressed: Int, pairs: Int) {
-  claim with_at_least(plots, stressed, pairs)
-    == with_pairs(plots, stressed, pairs) + with_at_least(plots, stressed, pairs + 1)
+proof fn tail_splits(plots: [Plot], zones: [Int], quotas: [Int], pairs: Int) {
+  claim with_at_least(plots, zones, quotas, pairs)
+    == with_pairs(plots, zones, quotas, pairs) + with_at_least(plots, zones, quotas, pairs + 1)
 }
 
-proof fn tail_is_empty(plots: [Plot], stressed: Int, least: Int) {
+proof fn tail_is_empty(plots: [Plot], zones: [Int], quotas: [Int], least: Int) {
   require every pairs: Int {
-    if pairs >= least { with_pairs(plots, stressed, pairs) == 0 }
+    if pairs >= least { with_pairs(plots, zones, quotas, pairs) == 0 }
   }
 
-  claim with_at_least(plots, stressed, least) == 0
+  claim with_at_least(plots, zones, quotas, least) == 0
 
   prove every marking in markings(plots) {
-    not (stressed_in(marking) == stressed and pairs_in(marking) >= least)
+    not (keeps(marking, zones, quotas) and pairs_in(marking) >= least)
   } by {
-    prove if stressed_in(marking) == stressed { with_pairs(plots, stressed, pairs_in(marking)) > 0 }
+    prove if keeps(marking, zones, quotas) {
+      with_pairs(plots, zones, quotas, pairs_in(marking)) > 0
+    }
   }
 }
 
-proof fn counts_add_up_to_tail(counts: [Nat], plots: [Plot], stressed: Int, least: Int) {
+proof fn counts_add_up_to_tail(
+  counts: [Nat],
+  plots: [Plot],
+  zones: [Int],
+  quotas: [Int],
+  least: Int,
+) {
   require least >= 0
   require every pairs: Int {
-    count_at(counts, pairs) == with_pairs(plots, stressed, pairs)
+    count_at(counts, pairs) == with_pairs(plots, zones, quotas, pairs)
   }
 
   decreases counts.size - least
-  claim sum_from(counts, least) == with_at_least(plots, stressed, least)
+  claim sum_from(counts, least) == with_at_least(plots, zones, quotas, least)
 
   if least >= counts.size {
-    tail_is_empty(plots, stressed, least)
+    tail_is_empty(plots, zones, quotas, least)
   } else {
-    counts_add_up_to_tail(counts, plots, stressed, least + 1)
-    tail_splits(plots, stressed, least)
+    counts_add_up_to_tail(counts, plots, zones, quotas, least + 1)
+    tail_splits(plots, zones, quotas, least)
   }
 }
 
 // Whichever placement is surveyed, it's compared with the same ones.
-proof fn markings_share_their_plots(plots: [Plot]) {
+proof fn markings_share_their_plots(plots: [Plot], zones: [Int]) {
   claim every marking in markings(plots) {
     markings(marking) == markings(plots)
-      and observed_in(marking) == observed_in(plots)
+      and observed_by_zone(marking, zones) == observed_by_zone(plots, zones)
       and pairs_in(marking) <= plots.size
   }
 
-  if plots.size > 0 { markings_share_their_plots(plots[..plots.size - 1]) }
+  if plots.size > 0 { markings_share_their_plots(plots[..plots.size - 1], zones) }
 }
 
 // The placements that raise an alarm all lie in the largest tail that meets the threshold.
-proof fn alarms_from(plots: [Plot], stressed: Int, threshold: Threshold, least: Int) {
-  spec total = choose(observed_in(plots), stressed)
+proof fn alarms_from(plots: [Plot], zones: [Int], quotas: [Int], threshold: Threshold, least: Int) {
+  spec total = choose_in_each(observed_by_zone(plots, zones), quotas)
   spec alarms = markings(plots).count(marking => {
-    stressed_in(marking) == stressed
+    keeps(marking, zones, quotas)
       and pairs_in(marking) >= least
-      and shows_clustering(marking, threshold)
+      and shows_clustering(marking, zones, threshold)
   })
 
   require total >= 0
@@ -62,17 +70,17 @@ proof fn alarms_from(plots: [Plot], stressed: Int, threshold: Threshold, least: 
 
   claim threshold.covers(alarms, total)
 
-  markings_share_their_plots(plots)
+  markings_share_their_plots(plots, zones)
   if least > plots.size {
     prove alarms == 0
-  } else if threshold.covers(with_at_least(plots, stressed, least), total) {
-    prove alarms <= with_at_least(plots, stressed, least)
+  } else if threshold.covers(with_at_least(plots, zones, quotas, least), total) {
+    prove alarms <= with_at_least(plots, zones, quotas, least)
   } else {
-    alarms_from(plots, stressed, threshold, least + 1)
+    alarms_from(plots, zones, quotas, threshold, least + 1)
     prove alarms == markings(plots).count(marking => {
-      stressed_in(marking) == stressed
+      keeps(marking, zones, quotas)
         and pairs_in(marking) >= least + 1
-        and shows_clustering(marking, threshold)
+        and shows_clustering(marking, zones, threshold)
     })
   }
 }
