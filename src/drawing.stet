@@ -1,5 +1,7 @@
-// Draws a field with its rows and columns numbered, and a link between each stressed pair.
+// Draws a field with its rows and columns numbered: its plots, with a link between each stressed
+// pair, or its zones.
 import ./field { Field, Plot }
+import ./zones
 
 pub const legend = "# stressed   . healthy   ? unobserved   - pair along a row   | pair across rows"
 
@@ -48,6 +50,31 @@ spec fn is_drawn_line(line: [u8], field: Field, at: Int) -> Bool {
 // The lines have a margin of one width, and then the column numbers and the field's picture.
 pub spec fn is_drawing_of(lines: [Text], field: Field) -> Bool {
   lines.size == 2 * field.rows.size and every at, line in lines { is_drawn_line(line, field, at) }
+}
+
+pub spec fn letter_of(zone: Int) -> u8 {
+  if 1 <= zone <= 26 { u8(64 + zone) } else { '?' }
+}
+
+spec fn is_zone_line(line: [u8], field: Field, row: Int) -> Bool {
+  line.size == 2 * field.width - 1 and every over, mark in line {
+    mark == if over % 2 == 0 { letter_of(field.zone_of(row, over / 2)) } else { ' ' }
+  }
+}
+
+// The zone map has the marked map's heading and margin, and no lines between its rows.
+spec fn is_zone_map_line(line: [u8], field: Field, at: Int) -> Bool {
+  if at == 0 { return is_drawn_line(line, field, 0) }
+  width = signed_decimal(field.rows.size).size
+  start = width + 2
+  line.size >= start
+    and line[..start] == label_of(2 * at - 1).pad_start(width, ' ') + "  "
+    and is_zone_line(line[start..], field, at - 1)
+}
+
+pub spec fn is_zone_map_of(lines: [Text], field: Field) -> Bool {
+  lines.size == field.rows.size + 1
+    and every at, line in lines { is_zone_map_line(line, field, at) }
 }
 
 fn link(first: Plot, second: Plot, mark: Char) -> Char {
@@ -132,6 +159,39 @@ pub fn marked_map(field: Field) -> List<Text> {
   claim is_drawing_of(result, field)
 
   List.filled_by(2 * field.rows.size, at => drawn_line(field, at))
+}
+
+fn row_of_zones(field: Field, row: Size) -> Text {
+  require row < field.rows.size
+  claim is_zone_line(result, field, row)
+
+  var line = ""
+  for at in 0..field.width {
+    invariant line.size == max(2 * at - 1, 0)
+
+    if at > 0 { line.push(' ') }
+    line.push_char(zones.mark_of(field.zone_at(row, at)))
+  }
+
+  line
+}
+
+fn zone_map_line(field: Field, at: Size) -> Text {
+  require at <= field.rows.size
+  claim is_zone_map_line(result, field, at)
+
+  if at == 0 {
+    drawn_line(field, 0)
+  } else {
+    margin(field, 2 * at - 1) + row_of_zones(field, at - 1)
+  }
+}
+
+// Returns the lines of the zone map, which are all of one length.
+pub fn zone_map(field: Field) -> List<Text> {
+  claim is_zone_map_of(result, field)
+
+  List.filled_by(field.rows.size + 1, at => zone_map_line(field, at))
 }
 
 proof fn smaller_is_no_longer(smaller: Int, larger: Int) {

@@ -52,3 +52,15 @@ test "each plot and link stands under its column's number, and nothing else is d
 
   expect lines == expected.map(line => line.utf8_lossy())
 }
+
+test "the zone map is numbered and spaced like the marked map, with nothing between its rows" {
+  zoned = zones.add(field.parse("##?\n".repeat(10)), "AZ?\n".repeat(9) + "BBC")
+  lines = zone_map(zoned)
+  expect lines[..3] == ["    1 2 3", " 1  A Z ?", " 2  A Z ?"]
+  expect lines[9..] == [" 9  A Z ?", "10  B B C"]
+}
+
+test "zones never change the marked map" (small: model.SmallField, drawn: model.SmallZones) {
+  surveyed = small.field()
+  expect marked_map(zones.add(surveyed, drawn.map_for(surveyed))) == marked_map(surveyed)
+}

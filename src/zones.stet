@@ -31,6 +31,12 @@ fn zone_marked(mark: Char) -> Zone {
   if mark is 'A'..='Z' { Int(mark) - 'A' + 1 } else { no_zone }
 }
 
+pub fn mark_of(zone: Zone) -> Char {
+  claim zone_of(result) == zone and result is 'A'..='Z' | '?'
+
+  if zone == no_zone { '?' } else { Char(u8('A' + zone - 1)) }
+}
+
 // Returns the field with the zones that this map gives it.
 pub fn add(surveyed: Field, map: Str) -> Field {
   claim succeeds == fits(map.lines(), surveyed.rows)
