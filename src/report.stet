@@ -1,12 +1,13 @@
-// The report: the verdicts beside the marked map, and the exact odds below it.
+// The report: the verdicts beside the marked map, and any zones and the exact odds below it.
 import big { Nat }
 import ./chance
 import ./drawing
-import ./field { Field }
+import ./field { Field, zone_count }
 import ./odds { Odds }
 import ./report_format as format
 import ./strip { Direction }
 import ./threshold { Threshold }
+import ./zones
 
 data Finding { direction: Direction, odds: Odds }
 
@@ -59,12 +60,31 @@ fn verdict_lines(finding: Finding) -> List<Text> {
   ]
 }
 
+fn by_kind(healthy: Int, stressed: Int, unobserved: Int) -> Text {
+  "{healthy} healthy, {stressed} stressed, {unobserved} unobserved"
+}
+
 fn plots_line(field: Field) -> Text {
   claim result == format.plots_line(field)
 
-  healthy = field.count(:healthy)
-  stressed = field.count(:stressed)
-  "Plots: {healthy} healthy, {stressed} stressed, {field.count(:unobserved)} unobserved"
+  "Plots: {by_kind(field.count(:healthy), field.count(:stressed), field.count(:unobserved))}"
+}
+
+// Returns a line for each letter on the zone map, in alphabetical order.
+fn zone_key(field: Field) -> List<Text> {
+  claim format.is_zone_key_of(result, field)
+
+  healthy = field.count_by_zone(:healthy)
+  stressed = field.count_by_zone(:stressed)
+  unobserved = field.count_by_zone(:unobserved)
+  var lines = List<Text>()
+  for zone in 1..zone_count {
+    if healthy[zone] + stressed[zone] + unobserved[zone] == 0 { continue }
+    plots = by_kind(healthy[zone], stressed[zone], unobserved[zone])
+    lines.push("Zone {zones.mark_of(zone)}: {plots}")
+  }
+
+  lines
 }
 
 fn summary(field: Field, threshold: Threshold, along: Finding, across: Finding) -> List<Text> {
@@ -72,7 +92,8 @@ fn summary(field: Field, threshold: Threshold, along: Finding, across: Finding) 
   proved require across.direction == :across and across.is_judged(field, threshold)
   claim format.is_summary_of(result, field, threshold)
 
-  heading: List<Text> = [plots_line(field), "Threshold: {threshold} for each direction"]
+  var heading: List<Text> = [plots_line(field), "Threshold: {threshold} for each direction"]
+  if field.zones is not none { heading.push("Zones: {zone_key(field).size}") }
   heading + verdict_lines(along) + verdict_lines(across)
 }
 
@@ -92,6 +113,13 @@ fn side_by_side(left: [Text], right: [Text]) -> Text {
   text
 }
 
+fn zone_section(field: Field) -> Text {
+  claim format.is_zone_section_of(result, field)
+
+  if field.zones is none { return "" }
+  "{side_by_side(drawing.zone_map(field), zone_key(field))}\n"
+}
+
 fn odds_line(finding: Finding) -> Text {
   claim every field: Field {
     if finding.is_of(field) { result == format.odds_line(field, finding.direction) }
@@ -103,9 +131,14 @@ fn odds_line(finding: Finding) -> Text {
 }
 
 // These go below the map, since the numbers can be hundreds of digits long.
-fn exact_odds(along: Finding, across: Finding) -> Text {
-  heading = "Exact odds, among all placements of the stressed plots on the observed ones:\n"
-  "{heading}{odds_line(along)}{odds_line(across)}"
+fn exact_odds(field: Field, along: Finding, across: Finding) -> Text {
+  which = if field.zones is none {
+    "of the stressed plots on the observed ones"
+  } else {
+    "that keep each zone's number of stressed plots"
+  }
+
+  "Exact odds, among all placements {which}:\n{odds_line(along)}{odds_line(across)}"
 }
 
 fn cells(first: Str, second: Str, widths: (Int, Int)) -> Text {
@@ -152,7 +185,7 @@ pub fn of(field: Field, threshold: Threshold, with_counts: Bool) -> Text {
   along = find(field, :along, threshold)
   across = find(field, :across, threshold)
   top = side_by_side(drawing.marked_map(field), summary(field, threshold, along, across))
-  opening = "{top}\n{drawing.legend}\n\n{exact_odds(along, across)}"
+  opening = "{top}\n{drawing.legend}\n\n{zone_section(field)}{exact_odds(field, along, across)}"
   prove if field.rows.size > 0 { format.is_opening_of(opening, field, threshold) }
   if with_counts { "{opening}\n{count_table(along)}\n{count_table(across)}" } else { opening }
 }

@@ -124,3 +124,51 @@ test "the same holds for every field of two rows of three" {
   text = report(map, "1/3", with_counts: true)
   for direction in Direction.all { check_direction(text, field.parse(map), direction, (1, 3)) }
 }
+
+fn zoned_report(map: Str, zone_map: Str, written: Str) -> Text {
+  threshold = Threshold.read(written) else panic("the test's threshold is valid")
+  of(zones.add(field.parse(map), zone_map), threshold, with_counts: true)
+}
+
+test "the same holds with zones, and each letter has its line" (
+  small: model.SmallField,
+  drawn: model.SmallZones,
+) {
+  surveyed = small.field()
+  map = surveyed.rows.map(row => row.map(plot => "{plot.mark}").join("")).join("\n")
+  zone_map = drawn.map_for(surveyed)
+  text = zoned_report(map, zone_map, "1/3")
+  for direction in Direction.all {
+    check_direction(text, zones.add(surveyed, zone_map), direction, (1, 3))
+  }
+
+  var expected = List<Text>()
+  for letter in "ABCMZ".bytes {
+    marks = marks_under(map, zone_map, letter)
+    if marks.is_empty() { continue }
+    observed = "{marks.count(".")} healthy, {marks.count("#")} stressed"
+    expected.push("{Char(letter)}: {observed}, {marks.count("?")} unobserved")
+  }
+
+  expect text.lines().filter_map(line => line.cut_text("    Zone ").1.map(rest => "{rest}"))
+    == expected
+  expect text.lines()[2].ends_with("    Zones: {expected.size}")
+}
+
+// Returns the marks of the plots that have this letter. The two maps have to be spaced alike.
+fn marks_under(map: Str, zone_map: Str, letter: u8) -> Text {
+  var marks = ""
+  for at, mark in map.bytes {
+    if zone_map[at] == letter { marks.push_char(Char(mark)) }
+  }
+
+  marks
+}
+
+test "a field with nothing observed may have no zones at all" {
+  text = zoned_report("??", "??", "0.05")
+  expect text.contains("    Zones: 0\n")
+  expect text.contains(
+    "across rows\n\n   1 2\n1  ? ?\n\nExact odds, among all placements that keep"
+  )
+}

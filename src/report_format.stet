@@ -63,19 +63,36 @@ pub spec fn is_verdict_of(
     and chance.describes(short, as_clustered(field, direction), all_placements(field))
 }
 
+spec fn by_kind(healthy: Int, stressed: Int, unobserved: Int) -> [u8] {
+  observed = signed_decimal(healthy) + " healthy, " + signed_decimal(stressed) + " stressed, "
+  observed + signed_decimal(unobserved) + " unobserved"
+}
+
 pub spec fn plots_line(field: Field) -> [u8] {
-  healthy = signed_decimal(field.number_of(:healthy))
-  stressed = signed_decimal(field.number_of(:stressed))
-  unobserved = signed_decimal(field.number_of(:unobserved))
-  "Plots: " + healthy + " healthy, " + stressed + " stressed, " + unobserved + " unobserved"
+  "Plots: "
+    + by_kind(field.number_of(:healthy), field.number_of(:stressed), field.number_of(:unobserved))
+}
+
+pub spec fn has_zone(field: Field, zone: Int) -> Bool {
+  field.number_in(zone, :healthy)
+      + field.number_in(zone, :stressed)
+      + field.number_in(zone, :unobserved)
+    > 0
+}
+
+// The zones whose letters are on the zone map, in alphabetical order.
+pub spec fn lettered(field: Field) -> [Int] {
+  range_list(1, 27).filter(zone => has_zone(field, zone))
 }
 
 pub spec fn is_summary_of(lines: [Text], field: Field, threshold: Threshold) -> Bool {
-  lines.size == 10
+  start = if field.zones is none { 2 } else { 3 }
+  lines.size == start + 8
     and lines[0] == plots_line(field)
     and lines[1] == "Threshold: " + threshold.written.bytes + " for each direction"
-    and is_verdict_of(lines[2..6], field, :along, threshold)
-    and is_verdict_of(lines[6..], field, :across, threshold)
+    and (field.zones is none or lines[2] == "Zones: " + signed_decimal(lettered(field).size))
+    and is_verdict_of(lines[start..start + 4], field, :along, threshold)
+    and is_verdict_of(lines[start + 4..], field, :across, threshold)
 }
 
 pub spec fn line_of_both(left: [Text], right: [Text], at: Int) -> [u8] {
@@ -89,6 +106,31 @@ pub spec fn beside(left: [Text], right: [Text]) -> [u8] {
   range_list(0, max(left.size, right.size)).flat_map(at => line_of_both(left, right, at))
 }
 
+// ## The zones, which come after the legend
+
+pub spec fn zone_line(field: Field, zone: Int) -> [u8] {
+  plots = by_kind(
+    field.number_in(zone, :healthy),
+    field.number_in(zone, :stressed),
+    field.number_in(zone, :unobserved),
+  )
+  "Zone " + [drawing.letter_of(zone)] + ": " + plots
+}
+
+pub spec fn is_zone_key_of(lines: [Text], field: Field) -> Bool {
+  lines.size == lettered(field).size
+    and every at, line in lines { line == zone_line(field, lettered(field)[at]) }
+}
+
+pub spec fn is_zone_section_of(text: [u8], field: Field) -> Bool {
+  if field.zones is none { return text == "" }
+  any map: List<Text>, key: List<Text> {
+    drawing.is_zone_map_of(map, field)
+      and is_zone_key_of(key, field)
+      and text == beside(map, key) + "\n"
+  }
+}
+
 // ## The exact odds
 
 pub spec fn odds_line(field: Field, direction: Direction) -> [u8] {
@@ -98,10 +140,14 @@ pub spec fn odds_line(field: Field, direction: Direction) -> [u8] {
   "  " + name(direction) + ", " + pairs + " or more pairs: " + tail + " in " + total + "\n"
 }
 
-spec fn exact_odds_of(field: Field) -> [u8] {
-  "Exact odds, among all placements of the stressed plots on the observed ones:\n"
-    + odds_line(field, :along)
-    + odds_line(field, :across)
+pub spec fn exact_odds_of(field: Field) -> [u8] {
+  heading: [u8] = if field.zones is none {
+    "Exact odds, among all placements of the stressed plots on the observed ones:\n"
+  } else {
+    "Exact odds, among all placements that keep each zone's number of stressed plots:\n"
+  }
+
+  heading + odds_line(field, :along) + odds_line(field, :across)
 }
 
 // ## The tables of counts
@@ -139,10 +185,17 @@ pub spec fn is_table_of(text: [u8], field: Field, direction: Direction) -> Bool 
 
 // The opening is all that comes before the tables.
 pub spec fn is_opening_of(text: [u8], field: Field, threshold: Threshold) -> Bool {
-  any map: List<Text>, summary: List<Text> {
+  any map: List<Text>, summary: List<Text>, zones: Text {
     drawing.is_drawing_of(map, field)
       and is_summary_of(summary, field, threshold)
-      and text == beside(map, summary) + "\n" + drawing.legend + "\n\n" + exact_odds_of(field)
+      and is_zone_section_of(zones, field)
+      and text
+        == beside(map, summary)
+          + "\n"
+          + drawing.legend
+          + "\n\n"
+          + zones.bytes
+          + exact_odds_of(field)
   }
 }
 
