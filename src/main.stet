@@ -2,20 +2,25 @@
 import cli
 import io
 import system
-import ./field
-import ./map_format { is_well_formed, plots_on }
+import ./field { Field }
+import ./map_format { fits, is_well_formed, plots_on, zones_on }
 import ./report
 import ./report_format { is_report_of }
+import ./splits
 import ./threshold { Threshold }
+import ./zones
 
 // Decides whether the stressed plots of a narrow field form patches.
 data Options {
-  map: cli.FileOrDash,   // a line for each row: . healthy, # stressed, ? unobserved
-  threshold: Threshold,  // declare clustering at this chance or less, such as 0.05 or 1/20
-  counts: Bool,          // also list how many placements make each number of pairs
+  map: cli.FileOrDash,     // a line for each row: . healthy, # stressed, ? unobserved
+  threshold: Threshold,    // declare clustering at this chance or less, such as 0.05 or 1/20
+  zones: cli.FileOrDash?,  // a map of known zones, with a capital letter for each plot
+  counts: Bool,            // also list how many placements make each number of pairs
 }
 
-Options is cli.Cli { map as "MAP", threshold as "-t --threshold CHANCE" }
+Options is cli.Cli {
+  map as "MAP", threshold as "-t --threshold CHANCE", zones as "--zones FILE"
+}
 
 const bad_map: u8 = 1
 const unreadable: u8 = 2
@@ -25,15 +30,45 @@ fn report_error(exit_code: u8, message: Str) -> u8 {
   io.report(exit_code, "patches: {system.unquoted_line(message)}")
 }
 
-// Prints the report on this map, or refuses it.
-fn answer(map: [u8], options: Options) -> u8 {
-  claim if map.utf8() is some(text) and is_well_formed(text.lines(), :survey) {
-    result == output_lost
-      or result == 0 and any surveyed: field.Field {
-        surveyed.rows == plots_on(text.lines())
-          and io.printed() is some(output)
-          and is_report_of(output, surveyed, options.threshold, options.counts)
-      }
+// The map is well formed, and any zone map fits it.
+spec fn are_valid(map: [u8], zone_map: [u8]?) -> Bool {
+  map.utf8() is some(text)
+    and is_well_formed(text.lines(), :survey)
+    and if zone_map is some(bytes) {
+      bytes.utf8() is some(letters) and fits(letters.lines(), plots_on(text.lines()))
+    }
+}
+
+spec fn is_read_from(surveyed: Field, map: [u8], zone_map: [u8]?) -> Bool {
+  map.utf8() is some(text)
+    and surveyed.rows == plots_on(text.lines())
+    and if zone_map is some(bytes) {
+      bytes.utf8() is some(letters)
+        and surveyed.zones is some(zoned)
+        and zoned == zones_on(letters.lines())
+    } else {
+      surveyed.zones is none
+    }
+}
+
+spec fn is_too_much(surveyed: Field) -> Bool {
+  surveyed.zones is not none and splits.number_of(surveyed.by_zone(:stressed)) > 20_000
+}
+
+// Prints the report on this map, or refuses it or its zones.
+fn answer(map: [u8], zone_map: [u8]?, options: Options) -> u8 {
+  claim if are_valid(map, zone_map) {
+    any surveyed: Field {
+      is_read_from(surveyed, map, zone_map)
+        and if is_too_much(surveyed) {
+          result == bad_map and io.printed() == ""
+        } else {
+          result == output_lost
+            or result == 0
+              and io.printed() is some(output)
+              and is_report_of(output, surveyed, options.threshold, options.counts)
+        }
+    }
   } else {
     result == bad_map and io.printed() == ""
   }
@@ -41,7 +76,13 @@ fn answer(map: [u8], options: Options) -> u8 {
   claim if result == output_lost { io.with_stdout failed _ }
 
   text = map.utf8() else return report_error(bad_map, "the map isn't UTF-8 text")
-  surveyed = field.parse(text) catch e { return report_error(bad_map, e.message(:survey)) }
+  var surveyed = field.parse(text) catch e { return report_error(bad_map, e.message(:survey)) }
+  if zone_map is some(bytes) {
+    letters = bytes.utf8() else return report_error(bad_map, "zones: the map isn't UTF-8 text")
+    surveyed = zones.add(surveyed, letters) catch e { return report_error(bad_map, e.message()) }
+    if zones.are_too_much(surveyed) { return report_error(bad_map, zones.too_much_message()) }
+  }
+
   output = report.of(surveyed, options.threshold, with_counts: options.counts)
   io.with_stdout(print => print(output)) catch e {
     return report_error(output_lost, "the report is incomplete: {e}")
@@ -50,30 +91,55 @@ fn answer(map: [u8], options: Options) -> u8 {
   0
 }
 
-fn main() -> u8 {
-  // The one answer is for the options that were given and the map that was read.
-  claim before answer(map, options) {
-    (any cli.read<Options>(_, _, _, _, _) returned given { identical(given, options) })
-      and any io.Reader.read_all(_, _) returned contents { contents == map }
-  }
-
-  claim before io.reader_or_stdin(path) {
-    any cli.read<Options>(_, _, _, _, _) returned given { identical(path, given.map.path()) }
-  }
-
+// Reads a whole file, or standard input if there's no path.
+fn read_input(path: Path?) -> List<u8> {
+  claim before io.reader_or_stdin(opened) { identical(opened, path) }
   claim before io.Reader.read_all(reader, _) {
     any io.reader_or_stdin(_) returned opened { identical(opened, reader) }
   }
 
+  claim if succeeds {
+    any io.Reader.read_all(_, _) returned contents { contents == result }
+  }
+
+  io.reader_or_stdin(path).read_all()
+}
+
+fn main() -> u8 {
+  // The one answer is for the options that were given and the files that they name.
+  claim before answer(map, zone_map, options) {
+    (any cli.read<Options>(_, _, _, _, _) returned given { identical(given, options) })
+      and (any read_input(path) returned contents {
+        identical(path, options.map.path()) and contents == map
+      })
+      and if options.zones is some(file) {
+        any read_input(path) returned contents {
+          identical(path, file.path()) and zone_map is some(bytes) and contents == bytes
+        }
+      } else {
+        zone_map is none
+      }
+  }
+
+  claim before read_input(path) {
+    any cli.read<Options>(_, _, _, _, _) returned given {
+      identical(path, given.map.path())
+        or given.zones is some(file) and identical(path, file.path())
+    }
+  }
+
   claim answer.calls.size <= 1
-  claim every answer(_, _) returned code { result == code }
-  claim after io.Reader.read_all(_, _) returned _ { answer called }
+  claim every answer(_, _, _) returned code { result == code }
+  claim after read_input(_) returned _ { answer called or read_input failed _ }
   claim never uses Stdout except [answer, cli.read, cli.report]
 
   options = cli.read<Options>("patches") catch e { return cli.report(e) }
-  map = io.reader_or_stdin(options.map.path()).read_all() catch e {
-    return report_error(unreadable, "{e}")
+  if options.map.path() is none and options.zones is some(file) and file.path() is none {
+    return cli.report(cli.invalid("patches", "the map and --zones can't both be standard input"))
   }
 
-  answer(map, options)
+  map = read_input(options.map.path()) catch e { return report_error(unreadable, "{e}") }
+  file = options.zones else return answer(map, none, options)
+  zone_map = read_input(file.path()) catch e { return report_error(unreadable, "zones: {e}") }
+  answer(map, zone_map, options)
 }

@@ -144,3 +144,275 @@ test "a reader that goes away ends the tool with 141" with scenarios {
     expect process.wait_for_exit(1m) == 141
   })
 }
+
+// ## Zones
+
+fn run_zoned(options: Str, map: Str, zone_map: Str) -> CommandResult {
+  write_file("map", map)
+  write_file("zones", zone_map)
+  run_command("{options} --zones zones map")
+}
+
+test "with zones, the odds and the counts keep each zone's stressed plots" with scenarios {
+  with_tool(() => {
+    map = "# # .\n# . .\n"
+    zone_map = "A A A\nB B B\n"
+    stdout = """
+         1 2 3    Plots: 3 healthy, 3 stressed, 0 unobserved
+      1  #-# .    Threshold: 0.05 for each direction
+         |        Zones: 2
+      2  # . .
+                  Along rows: no clustering shown
+                    Stressed pairs: 1
+                    Chance of 1 or more: just under 0.6667
+
+                  Across rows: no clustering shown
+                    Stressed pairs: 1
+                    Chance of 1 or more: just under 0.6667
+
+      # stressed   . healthy   ? unobserved   - pair along a row   | pair across rows
+
+         1 2 3    Zone A: 1 healthy, 2 stressed, 0 unobserved
+      1  A A A    Zone B: 2 healthy, 1 stressed, 0 unobserved
+      2  B B B
+
+      Exact odds, among all placements that keep each zone's number of stressed plots:
+        Along rows, 1 or more pairs: 6 in 9
+        Across rows, 1 or more pairs: 6 in 9
+
+      Along rows:
+      Pairs  Placements
+          0           3
+          1           6  <- this field
+      Total           9
+
+      Across rows:
+      Pairs  Placements
+          0           3
+          1           6  <- this field
+      Total           9
+
+      """
+    expect run_zoned("--threshold 0.05 --counts", map, zone_map) == CommandResult { stdout }
+  })
+}
+
+test "a wet end isn't taken for patches" with scenarios {
+  with_tool(() => {
+    map = ". . . . # # # .\n. . . . . # # #\n# # . . . # . .\n. # . . . # # .\n"
+      + ". . . . . . . .\n. . . . . . # .\n. . . . . . . .\n. . . . . . . .\n"
+      + ". . . . . . . .\n. . . . . . . .\n. # . . . . . .\n. . . . . . . .\n"
+    zone_map = "WWWWWWWW\n".repeat(4) + "DDDDDDDD\n".repeat(8)
+    stdout = """
+          1 2 3 4 5 6 7 8    Plots: 82 healthy, 14 stressed, 0 unobserved
+       1  . . . . #-#-# .    Threshold: 0.05 for each direction
+                    | |      Zones: 2
+       2  . . . . . #-#-#
+                    |        Along rows: no clustering shown
+       3  #-# . . . # . .      Stressed pairs: 6
+            |       |          Chance of 6 or more: just under 0.09115
+       4  . # . . . #-# .
+                             Across rows: no clustering shown
+       5  . . . . . . . .      Stressed pairs: 5
+                               Chance of 5 or more: just under 0.1765
+       6  . . . . . . # .
+
+       7  . . . . . . . .
+
+       8  . . . . . . . .
+
+       9  . . . . . . . .
+
+      10  . . . . . . . .
+
+      11  . # . . . . . .
+
+      12  . . . . . . . .
+
+      # stressed   . healthy   ? unobserved   - pair along a row   | pair across rows
+
+          1 2 3 4 5 6 7 8    Zone D: 62 healthy, 2 stressed, 0 unobserved
+       1  W W W W W W W W    Zone W: 20 healthy, 12 stressed, 0 unobserved
+       2  W W W W W W W W
+       3  W W W W W W W W
+       4  W W W W W W W W
+       5  D D D D D D D D
+       6  D D D D D D D D
+       7  D D D D D D D D
+       8  D D D D D D D D
+       9  D D D D D D D D
+      10  D D D D D D D D
+      11  D D D D D D D D
+      12  D D D D D D D D
+
+      Exact odds, among all placements that keep each zone's number of stressed plots:
+        Along rows, 6 or more pairs: 41,489,943,264 in 455,198,365,440
+        Across rows, 5 or more pairs: 80,337,448,072 in 455,198,365,440
+
+      """
+    expect run_zoned("--threshold 0.05", map, zone_map) == CommandResult { stdout }
+  })
+}
+
+test "the zones can come from standard input, and needn't touch or be observed" with scenarios {
+  with_tool(() => {
+    write_file("map", ". # . .\n. # . ?\n. # ? .\n? . . .\n")
+    zone_map = "A\tA\tA\tA\nB\tB\tB\t?\nA\tA\tA\tA\nC\tB\tB\tB\n"
+    stdout = """
+         1 2 3 4    Plots: 10 healthy, 3 stressed, 3 unobserved
+      1  . # . .    Threshold: 1/63 for each direction
+           |        Zones: 3
+      2  . # . ?
+           |        Along rows: no clustering shown
+      3  . # ? .      Stressed pairs: 0
+                      Chance of 0 or more: 1
+      4  ? . . .
+                    Across rows: CLUSTERED
+                      Stressed pairs: 2
+                      Chance of 2 or more: just under 0.01588
+
+      # stressed   . healthy   ? unobserved   - pair along a row   | pair across rows
+
+         1 2 3 4    Zone A: 5 healthy, 2 stressed, 1 unobserved
+      1  A A A A    Zone B: 5 healthy, 1 stressed, 0 unobserved
+      2  B B B ?    Zone C: 0 healthy, 0 stressed, 1 unobserved
+      3  A A A A
+      4  C B B B
+
+      Exact odds, among all placements that keep each zone's number of stressed plots:
+        Along rows, 0 or more pairs: 126 in 126
+        Across rows, 2 or more pairs: 2 in 126
+
+      """
+    expect run_command("--threshold 1/63 --zones - map", input: zone_map)
+      == CommandResult { stdout }
+  })
+}
+
+test "a single zone gives the odds that no zones do" with scenarios {
+  with_tool(() => {
+    map = "###.\n..?.\n....\n"
+    zone_map = "ZZZZ\nZZZZ\nZZZZ\n"
+    stdout = """
+         1 2 3 4    Plots: 8 healthy, 3 stressed, 1 unobserved
+      1  #-#-# .    Threshold: 0.05 for each direction
+                    Zones: 1
+      2  . . ? .
+                    Along rows: CLUSTERED
+      3  . . . .      Stressed pairs: 2
+                      Chance of 2 or more: just under 0.02425
+
+                    Across rows: no clustering shown
+                      Stressed pairs: 0
+                      Chance of 0 or more: 1
+
+      # stressed   . healthy   ? unobserved   - pair along a row   | pair across rows
+
+         1 2 3 4    Zone Z: 8 healthy, 3 stressed, 1 unobserved
+      1  Z Z Z Z
+      2  Z Z Z Z
+      3  Z Z Z Z
+
+      Exact odds, among all placements that keep each zone's number of stressed plots:
+        Along rows, 2 or more pairs: 4 in 165
+        Across rows, 0 or more pairs: 165 in 165
+
+      """
+    expect run_zoned("--threshold 0.05", map, zone_map) == CommandResult { stdout }
+  })
+}
+
+test "zones at the limit of 20,000 are counted, and their lines may outrun the map" with scenarios {
+  with_tool(() => {
+    map = "##.#.#..\n##..##..\n.###.#..\n#.#.#.#.\n#.#..##.\n...#....\n"
+    zone_map = "AAAAAAAA\nBBBBBBBB\nCCCCCCCC\nDDDDDDDD\nEEFFGGHH\nIIIIIIII\n"
+    stdout = """
+         1 2 3 4 5 6 7 8    Plots: 27 healthy, 21 stressed, 0 unobserved
+      1  #-# . # . # . .    Threshold: 0.05 for each direction
+         | |       |        Zones: 9
+      2  #-# . . #-# . .
+           |       |        Along rows: no clustering shown
+      3  . #-#-# . # . .      Stressed pairs: 6
+             |                Chance of 6 or more: just under 0.79
+      4  # . # . # . # .
+         |   |       |      Across rows: no clustering shown
+      5  # . # . . #-# .      Stressed pairs: 9
+                              Chance of 9 or more: 0.5
+      6  . . . # . . . .
+
+      # stressed   . healthy   ? unobserved   - pair along a row   | pair across rows
+
+         1 2 3 4 5 6 7 8    Zone A: 4 healthy, 4 stressed, 0 unobserved
+      1  A A A A A A A A    Zone B: 4 healthy, 4 stressed, 0 unobserved
+      2  B B B B B B B B    Zone C: 4 healthy, 4 stressed, 0 unobserved
+      3  C C C C C C C C    Zone D: 4 healthy, 4 stressed, 0 unobserved
+      4  D D D D D D D D    Zone E: 1 healthy, 1 stressed, 0 unobserved
+      5  E E F F G G H H    Zone F: 1 healthy, 1 stressed, 0 unobserved
+      6  I I I I I I I I    Zone G: 1 healthy, 1 stressed, 0 unobserved
+                            Zone H: 1 healthy, 1 stressed, 0 unobserved
+                            Zone I: 7 healthy, 1 stressed, 0 unobserved
+
+      Exact odds, among all placements that keep each zone's number of stressed plots:
+        Along rows, 6 or more pairs: 2,427,880,000 in 3,073,280,000
+        Across rows, 9 or more pairs: 1,536,640,000 in 3,073,280,000
+
+      """
+    expect run_zoned("--threshold 0.05", map, zone_map) == CommandResult { stdout }
+  })
+}
+
+test "zones that are too much to count are refused" with scenarios {
+  with_tool(() => {
+    map = "#.#.#.#.\n#.#.#.#.\n#.#.#.#.\n#.#.#...\n"
+    expect run_zoned("-t 0.05", map, "AABBCCDD\nEEFFGGHH\nIIJJKKLL\nMMNNOOOO\n") == refusal(
+      1,
+      "zones: too much to count: adding one to each zone's number of stressed plots and "
+        + "multiplying those gives over 20,000, so try merging zones",
+    )
+  })
+}
+
+test "a zone map that doesn't fit is refused" with scenarios {
+  with_tool(() => {
+    (zone_map, message) = each(
+      (
+        "A A A\nB ? B\n",
+        "line 2: the plot in column 2 was observed, so it needs a letter and not ?",
+      ),
+      (
+        "A A\nA B\nB B\n",
+        "the zone map is 3 rows by 2 columns, but the field is 2 rows by 3 columns",
+      ),
+      ("AAA\nBB\n", "line 2: the row has 2 plots, but the first has 3"),
+      ("", "the map has no plots"),
+    )
+    expect run_zoned("-t 0.05", "# # .\n# . .\n", zone_map) == refusal(1, "zones: {message}")
+  })
+}
+
+test "if both maps are malformed, the field's gets the message that it would alone" with scenarios {
+  with_tool(() => {
+    expect run_zoned("-t 0.05", "..\n.", "x")
+      == refusal(1, "line 2: the row has 1 plot, but the first has 2")
+  })
+}
+
+test "a zone file that's missing, isn't text or shares standard input is refused" with scenarios {
+  with_tool(() => {
+    expect run_command("-t 0.05 --zones lost map")
+      == refusal(2, "zones: \"lost\": no such file or folder")
+    write_file("photo", [0xff, 0xd8])
+    expect run_command("-t 0.05 --zones photo map") == refusal(1, "zones: the map isn't UTF-8 text")
+    expect run_command("-t 0.05 --zones - -", input: small_map)
+      == refusal(2, "the map and --zones can't both be standard input (see --help)")
+  })
+}
+
+test "the last zone file is used, and an earlier one isn't read" with scenarios {
+  with_tool(() => {
+    expected = run_zoned("-t 0.05", small_map, "AAB\nAAB\nAAB")
+    expect expected.exit_code == 0
+    expect run_command("-t 0.05 --zones lost --zones zones map") == expected
+    expect run_command("-t 0.05 --zones - --zones zones -", input: small_map) == expected
+  })
+}

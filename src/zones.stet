@@ -3,7 +3,7 @@ import ./field { Field, MapError, Zone, no_zone }
 import ./map_format { fits, is_true_of_zones, zone_of, zones_on }
 import ./splits
 
-pub const max_splits = 20_000
+const max_splits = 20_000
 
 // A size is a number of rows and a number of columns.
 pub type ZoneError =
@@ -38,7 +38,7 @@ pub fn mark_of(zone: Zone) -> Char {
 }
 
 // Returns the field with the zones that this map gives it.
-pub fn add(surveyed: Field, map: Str) -> Field {
+pub fn add(take surveyed: Field, map: Str) -> Field {
   claim succeeds == fits(map.lines(), surveyed.rows)
   claim if succeeds {
     result.rows == surveyed.rows and result.zones is some(zoned) and zoned == zones_on(map.lines())
@@ -68,4 +68,9 @@ pub fn are_too_much(zoned: Field) -> Bool {
 
   count = splits.count(zoned.count_by_zone(:stressed)) else return true
   count > max_splits
+}
+
+pub fn too_much_message() -> Text {
+  "zones: too much to count: adding one to each zone's number of stressed plots and multiplying "
+    + "those gives over {max_splits.with_commas()}, so try merging zones"
 }
