@@ -57,7 +57,17 @@ pub fn Field.count_by_zone(self, kind: Plot) -> List<Size> {
 
   var counts = List.filled(zone_count, Size(0))
   for row, plots in @rows {
+    invariant counts.size == zone_count and every zone in 0..zone_count {
+      counts[zone] == range_list(0, row).sum(above => @number_in_row(above, zone, kind))
+    }
+
     for column, plot in plots {
+      invariant counts.size == zone_count and every zone in 0..zone_count {
+        counts[zone]
+          == range_list(0, row).sum(above => @number_in_row(above, zone, kind))
+            + range_list(0, column).count(left => @has_at(row, left, zone, kind))
+      }
+
       if plot == kind { counts[@zone_at(row, column)] += 1 }
     }
   }
@@ -193,12 +203,25 @@ fn skips_a_cell(text: [u8]) -> Bool {
 pub fn parse_grid(map: Str, kind: MapKind) -> Grid {
   claim succeeds == is_well_formed(map.lines(), kind)
   claim if succeeds { result.rows == rows_on(map.lines()) }
+  claim if succeeds {
+    result.start + result.rows.size <= map.lines().size and every at, row in result.rows {
+      row == marks_on(map.lines()[result.start + at])
+        and rows_on(map.lines()[..result.start + at]).size == at
+    }
+  }
+
   claim if fails error { is_true_of(error, map.lines(), kind) }
 
   lines = map.lines()
   var rows = List<List<Char>>(), blank_line: Int? = none, start = 0
   for index, text in lines {
     invariant rows == rows_on(lines[..index])
+    invariant every at, row in rows {
+      start + at < index
+        and row == marks_on(lines[start + at])
+        and rows_on(lines[..start + at]).size == at
+    }
+
     invariant 0 <= start and start + rows.size <= index
     invariant (blank_line is none) == (start + rows.size == index)
     invariant if blank_line is some(blank) { blank == start + rows.size + 1 }

@@ -2,8 +2,8 @@
 import big { Nat }
 import ./field { Field, Plot, zone_count }
 import ./placements {
-  by_zone, choose_in_each, has_zones, keeps, markings, observed_by_zone, pairs_in, with_at_least,
-  with_pairs,
+  by_zone, choose_in_each, has_zones, in_zone, keeps, markings, observed_by_zone, pairs_in,
+  with_at_least, with_pairs,
 }
 import ./strip { Direction }
 import ./sweep { count_at }

@@ -3,6 +3,8 @@
 import ./field { Plot, zone_count }
 import ./splits { one_fewer_in }
 
+part proofs/placements
+
 pub spec fn stressed_in(strip: [Plot]) -> Int { strip.count(plot => plot == :stressed) }
 
 pub spec fn observed_in(strip: [Plot]) -> Int { strip.count(plot => plot != :unobserved) }
@@ -54,6 +56,8 @@ pub spec fn markings(strip: [Plot]) -> [List<Plot>] {
 
 // Each zone has its quota of stressed plots.
 pub spec fn keeps(marking: [Plot], zones: [Int], quotas: [Int]) -> Bool {
+  opaque
+
   by_zone(marking, zones, :stressed) == quotas
 }
 
@@ -83,6 +87,8 @@ pub proof fn total_is_ways_to_choose(strip: [Plot], zones: [Int], quotas: [Int])
   require has_zones(strip, zones), quotas.size == zone_count
   claim with_at_least(strip, zones, quotas, 0)
     == choose_in_each(observed_by_zone(strip, zones), quotas)
+
+  keeping_is_ways_to_choose(strip, zones, quotas)
 }
 
 pub proof fn marking_grows(marking: [Plot], plot: Plot, zones: [Int], split: [Int]) {

@@ -79,6 +79,11 @@ fn zone_key(field: Field) -> List<Text> {
   unobserved = field.count_by_zone(:unobserved)
   var lines = List<Text>()
   for zone in 1..zone_count {
+    spec listed = range_list(1, zone).filter(earlier => format.has_zone(field, earlier))
+
+    invariant lines.size == listed.size
+      and every at, line in lines { line == format.zone_line(field, listed[at]) }
+
     if healthy[zone] + stressed[zone] + unobserved[zone] == 0 { continue }
     plots = by_kind(healthy[zone], stressed[zone], unobserved[zone])
     lines.push("Zone {zones.mark_of(zone)}: {plots}")
@@ -132,6 +137,10 @@ fn odds_line(finding: Finding) -> Text {
 
 // These go below the map, since the numbers can be hundreds of digits long.
 fn exact_odds(field: Field, along: Finding, across: Finding) -> Text {
+  proved require along.direction == :along and along.is_of(field)
+  proved require across.direction == :across and across.is_of(field)
+  claim result == format.exact_odds_of(field)
+
   which = if field.zones is none {
     "of the stressed plots on the observed ones"
   } else {

@@ -1,6 +1,7 @@
 // A split says how many stressed plots have been placed in each zone, from none up to its quota.
 // The splits are numbered like the readings of an odometer that has a wheel for each zone, and
 // whose first wheel turns fastest.
+part proofs/splits
 
 // Add one to each quota, and multiply those.
 pub spec fn number_of(quotas: [Int]) -> Int {

@@ -1,8 +1,9 @@
 // Lays a field out as one strip of plots for each direction, so that two plots are neighbors in
 // that direction just when they're next to each other in the strip.
-import ./field { Field, Plot, Zone, no_zone }
+import ./field { Field, Plot, Zone, no_zone, zone_count }
 import ./placements {
-  by_zone, ends_stressed, has_same_gaps, markings, observed_in, pairs_in, stressed_in,
+  by_zone, ends_stressed, has_same_gaps, in_zone, markings, observed_by_zone, observed_in, pairs_in,
+  stressed_in,
 }
 
 part proofs/strip
@@ -104,8 +105,10 @@ pub fn zones_of(field: Field, direction: Direction) -> List<Zone> {
 
   // Each zone has the plots that it has on the grid.
   claim by_zone(plots, result, :stressed) == field.by_zone(:stressed)
-  claim by_zone(plots, result, :healthy) == field.by_zone(:healthy)
+  claim observed_by_zone(plots, result) == field.observed_by_zone()
 
+  proof zones_have_their_grid_plots(field, direction)
+  spec listed = zone_lines(field, direction)
   is_along = direction == :along
   (lines, length) = if is_along {
     (field.rows.size, field.width)
@@ -115,7 +118,11 @@ pub fn zones_of(field: Field, direction: Direction) -> List<Zone> {
 
   var zones = List<Zone>()
   for line in 0..lines {
+    invariant zones == with_gaps(listed[..line], no_zone)
+
     for at in 0..length {
+      invariant zones == with_gaps(listed[..line], no_zone) + listed[line][..at]
+
       zones.push(if is_along { field.zone_at(line, at) } else { field.zone_at(at, line) })
     }
 

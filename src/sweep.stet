@@ -7,7 +7,7 @@ import big { Nat }
 import parallel
 import ./field { Plot, Zone, zone_count }
 import ./placements {
-  each_followed_by, ends_stressed, keeps, markings, observed_by_zone, pairs_in, with_pairs,
+  by_zone, each_followed_by, ends_stressed, keeps, markings, observed_by_zone, pairs_in, with_pairs,
 }
 import ./splits { Wheel, numbered, one_fewer_in }
 
@@ -66,6 +66,11 @@ fn next_tally(tallies: [Tally], split: Size, plot: Plot, wheel: Wheel) -> Tally 
   } by {
     spec placed = numbered(split, quotas)
     spec after = markings(swept + [plot])
+    splits.wheel_shows_its_zone(split, quotas, zones[swept.size])
+    if wheel.placed(split) > 0 {
+      splits.a_step_back_is_one_fewer(split, quotas, zones[swept.size])
+    }
+
     prove every pairs: Int {
       count_at(result.closed, pairs) == matching(after, zones, placed, pairs, false)
         and count_at(result.open, pairs) == matching(after, zones, placed, pairs, true)
@@ -107,6 +112,13 @@ pub fn count_placements(strip: [Plot], zones: [Zone], quotas: [Size]) -> List<Na
   split_count = splits.count(quotas) else panic("there are few enough splits to number")
   var tallies = List.filled(split_count, Tally {})
   tallies[0].closed.push(Nat.from_u64(1))
+  prove every split in 0..split_count {
+    is_tally_of(tallies[split], [], zones, numbered(split, quotas))
+  } by {
+    splits.only_the_first_is_empty(split, quotas)
+    prove by_zone([], zones, :stressed) == List.filled(zone_count, 0)
+  }
+
   var plots_left = count_observed(strip, zones)
   for at, plot in strip {
     invariant tallies.size == split_count and plots_left.size == zone_count
@@ -126,6 +138,17 @@ pub fn count_placements(strip: [Plot], zones: [Zone], quotas: [Size]) -> List<Na
     wheel = splits.wheel(quotas, zone)
     if plot != :unobserved { plots_left[zone] -= 1 }
 
+    prove every split in 0..split_count {
+      wheel.placed(split) == numbered(split, quotas)[zone]
+        and if wheel.placed(split) > 0 {
+          split >= wheel.step
+            and numbered(split - wheel.step, quotas) == one_fewer_in(numbered(split, quotas), zone)
+        }
+    } by {
+      splits.wheel_shows_its_zone(split, quotas, zone)
+      if wheel.placed(split) > 0 { splits.a_step_back_is_one_fewer(split, quotas, zone) }
+    }
+
     // A placement is dropped once its zone has too few plots left for it to be finished.
     least = wheel.quota - plots_left[zone]
     tallies = parallel.filled_by(split_count, split => {
@@ -133,6 +156,7 @@ pub fn count_placements(strip: [Plot], zones: [Zone], quotas: [Size]) -> List<Na
     })
   }
 
+  proof splits.the_last_is_full(quotas)
   finished = tallies[split_count - 1]
   prove every pairs: Int {
     with_pairs(strip, zones, quotas, pairs)

@@ -7,12 +7,14 @@ proof fn tail_splits(plots: [Plot], zones: [Int], quotas: [Int], pairs: Int) {
 }
 
 proof fn tail_is_empty(plots: [Plot], zones: [Int], quotas: [Int], least: Int) {
+  require plots.size <= Int.max_value()
   require every pairs: Int {
     if pairs >= least { with_pairs(plots, zones, quotas, pairs) == 0 }
   }
 
   claim with_at_least(plots, zones, quotas, least) == 0
 
+  markings_share_their_plots(plots)
   prove every marking in markings(plots) {
     not (keeps(marking, zones, quotas) and pairs_in(marking) >= least)
   } by {
@@ -29,7 +31,7 @@ proof fn counts_add_up_to_tail(
   quotas: [Int],
   least: Int,
 ) {
-  require least >= 0
+  require least >= 0, plots.size <= Int.max_value()
   require every pairs: Int {
     count_at(counts, pairs) == with_pairs(plots, zones, quotas, pairs)
   }
@@ -46,14 +48,34 @@ proof fn counts_add_up_to_tail(
 }
 
 // Whichever placement is surveyed, it's compared with the same ones.
-proof fn markings_share_their_plots(plots: [Plot], zones: [Int]) {
+proof fn markings_share_their_plots(plots: [Plot]) {
   claim every marking in markings(plots) {
-    markings(marking) == markings(plots)
-      and observed_by_zone(marking, zones) == observed_by_zone(plots, zones)
-      and pairs_in(marking) <= plots.size
+    markings(marking) == markings(plots) and pairs_in(marking) <= plots.size
   }
 
-  if plots.size > 0 { markings_share_their_plots(plots[..plots.size - 1], zones) }
+  if plots.size > 0 { markings_share_their_plots(plots[..plots.size - 1]) }
+}
+
+proof fn markings_share_a_zone(plots: [Plot], zones: [Int], zone: Int) {
+  claim every marking in markings(plots) {
+    marking.size == plots.size
+      and in_zone(marking, zones, zone, :healthy) + in_zone(marking, zones, zone, :stressed)
+        == in_zone(plots, zones, zone, :healthy) + in_zone(plots, zones, zone, :stressed)
+  }
+
+  if plots.size > 0 { markings_share_a_zone(plots[..plots.size - 1], zones, zone) }
+}
+
+proof fn markings_share_their_zones(plots: [Plot], zones: [Int]) {
+  claim every marking in markings(plots) {
+    observed_by_zone(marking, zones) == observed_by_zone(plots, zones)
+  } by {
+    prove every zone in 0..zone_count {
+      observed_by_zone(marking, zones)[zone] == observed_by_zone(plots, zones)[zone]
+    } by {
+      markings_share_a_zone(plots, zones, zone)
+    }
+  }
 }
 
 // The placements that raise an alarm all lie in the largest tail that meets the threshold.
@@ -70,7 +92,8 @@ proof fn alarms_from(plots: [Plot], zones: [Int], quotas: [Int], threshold: Thre
 
   claim threshold.covers(alarms, total)
 
-  markings_share_their_plots(plots, zones)
+  markings_share_their_plots(plots)
+  markings_share_their_zones(plots, zones)
   if least > plots.size {
     prove alarms == 0
   } else if threshold.covers(with_at_least(plots, zones, quotas, least), total) {

@@ -88,3 +88,134 @@ proof fn laying_out_keeps_places(first: [List<Plot>], second: [List<Plot>]) {
     laying_out_keeps_places(first[..first.size - 1], second[..second.size - 1])
   }
 }
+
+proof fn zones_add_up(
+  first: [Plot],
+  second: [Plot],
+  zones: [Int],
+  more: [Int],
+  zone: Int,
+  kind: Plot,
+) {
+  require zones.size == first.size
+  claim in_zone(first + second, zones + more, zone, kind)
+    == in_zone(first, zones, zone, kind) + in_zone(second, more, zone, kind)
+
+  if second.size > 0 {
+    zones_add_up(first, second[..second.size - 1], zones, more, zone, kind)
+    prove (first + second)[..first.size + second.size - 1] == first + second[..second.size - 1]
+  } else {
+    in_zone_by_index(
+      first,
+      zones,
+      zone,
+      kind,
+      at => first.get(at) == kind and zones.get(at) == zone,
+    )
+    in_zone_by_index(
+      first,
+      zones + more,
+      zone,
+      kind,
+      at => first.get(at) == kind and zones.get(at) == zone,
+    )
+  }
+}
+
+proof fn in_zone_by_index(
+  line: [Plot],
+  zones: [Int],
+  zone: Int,
+  kind: Plot,
+  is_one: fn(Int) -> Bool,
+) {
+  require every at in 0..line.size { is_one(at) == (line[at] == kind and zones.get(at) == zone) }
+  claim in_zone(line, zones, zone, kind) == range_list(0, line.size).count(is_one)
+
+  if line.size > 0 {
+    in_zone_by_index(line[..line.size - 1], zones, zone, kind, is_one)
+  }
+}
+
+proof fn laying_out_keeps_zones(
+  lines: [List<Plot>],
+  zones: [List<Int>],
+  zone: Int,
+  kind: Plot,
+  in_line: fn(Int) -> Int,
+) {
+  require kind != :unobserved, zones.size == lines.size
+  require every at in 0..lines.size {
+    zones[at].size == lines[at].size and in_line(at) == in_zone(lines[at], zones[at], zone, kind)
+  }
+
+  claim with_gaps(zones, no_zone).size == laid_out(lines).size
+  claim in_zone(laid_out(lines), with_gaps(zones, no_zone), zone, kind)
+    == range_list(0, lines.size).sum(in_line)
+
+  if lines.size > 0 {
+    last = lines.size - 1
+    plots = laid_out(lines[..last])
+    zoned = with_gaps(zones[..last], no_zone)
+    laying_out_keeps_zones(lines[..last], zones[..last], zone, kind, in_line)
+    zones_add_up(plots, lines[last], zoned, zones[last], zone, kind)
+    zones_add_up(plots + lines[last], [:unobserved], zoned + zones[last], [no_zone], zone, kind)
+  }
+}
+
+spec fn number_in_column(field: Field, column: Int, zone: Int, kind: Plot) -> Int {
+  range_list(0, field.rows.size).count(row => field.has_at(row, column, zone, kind))
+}
+
+proof fn zone_has_its_grid_plots(field: Field, direction: Direction, zone: Int, kind: Plot) {
+  spec lines = lines_of(field, direction)
+
+  require kind != :unobserved
+
+  claim zones_laid_out(field, direction).size == laid_out(lines).size
+  claim in_zone(laid_out(lines), zones_laid_out(field, direction), zone, kind)
+    == field.number_in(zone, kind)
+
+  zones = zone_lines(field, direction)
+  if direction == :along {
+    prove every row in 0..lines.size {
+      in_zone(lines[row], zones[row], zone, kind) == field.number_in_row(row, zone, kind)
+    } by {
+      in_zone_by_index(lines[row], zones[row], zone, kind, at => field.has_at(row, at, zone, kind))
+    }
+
+    laying_out_keeps_zones(lines, zones, zone, kind, row => field.number_in_row(row, zone, kind))
+  } else {
+    prove every at in 0..lines.size {
+      in_zone(lines[at], zones[at], zone, kind) == number_in_column(field, at, zone, kind)
+    } by {
+      in_zone_by_index(lines[at], zones[at], zone, kind, row => field.has_at(row, at, zone, kind))
+    }
+
+    laying_out_keeps_zones(lines, zones, zone, kind, at => number_in_column(field, at, zone, kind))
+    sum_by_rows_or_columns(
+      range_list(0, field.rows.size),
+      range_list(0, field.width),
+      (row, at) => Int(field.has_at(row, at, zone, kind)),
+      row => field.number_in_row(row, zone, kind),
+      at => number_in_column(field, at, zone, kind),
+    )
+  }
+}
+
+proof fn zones_have_their_grid_plots(field: Field, direction: Direction) {
+  spec plots = laid_out(lines_of(field, direction))
+  spec zones = zones_laid_out(field, direction)
+  claim zones.size == plots.size
+  claim by_zone(plots, zones, :stressed) == field.by_zone(:stressed)
+  claim observed_by_zone(plots, zones) == field.observed_by_zone()
+
+  zone_has_its_grid_plots(field, direction, no_zone, :stressed)
+  prove every zone in 0..zone_count {
+    in_zone(plots, zones, zone, :stressed) == field.number_in(zone, :stressed)
+      and in_zone(plots, zones, zone, :healthy) == field.number_in(zone, :healthy)
+  } by {
+    zone_has_its_grid_plots(field, direction, zone, :stressed)
+    zone_has_its_grid_plots(field, direction, zone, :healthy)
+  }
+}

@@ -81,6 +81,9 @@ proof fn one_more_plot(swept: [Plot], plot: Plot, zones: [Int], split: [Int], pa
   closing(before, :unobserved, zones, split, pairs)
   closing(before, :healthy, zones, split, pairs)
   opening(before, zones, zone, split, pairs)
+  if split[zone] == 0 {
+    prove every marking in before { not keeps(marking, zones, fewer) }
+  }
 }
 
 proof fn open_or_closed(strip: [Plot], zones: [Int], quotas: [Int], pairs: Int) {

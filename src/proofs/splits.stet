@@ -1,0 +1,67 @@
+// Why the numbering of the splits is that of an odometer.
+part of splits
+
+spec fn are_quotas(quotas: [Int]) -> Bool {
+  every quota in quotas { quota >= 0 }
+}
+
+proof fn divides_in_turn(index: Int, first: Int, second: Int) {
+  require index >= 0, first > 0, second > 0
+  claim index / (first * second) == index / first / second
+}
+
+proof fn whole_turns(index: Int, size: Int, turns: Int) {
+  require size > 0, 0 <= turns <= index / size, index >= 0
+  claim index >= size * turns
+  claim (index - size * turns) / size == index / size - turns
+  claim (index - size * turns) % size == index % size
+}
+
+pub proof fn wheel_shows_its_zone(index: Int, quotas: [Int], zone: Int) {
+  require index >= 0, are_quotas(quotas), 0 <= zone < quotas.size
+  claim numbered(index, quotas)[zone] == index / number_of(quotas[..zone]) % (quotas[zone] + 1)
+
+  if zone > 0 {
+    wheel_shows_its_zone(index / (quotas[0] + 1), quotas[1..], zone - 1)
+    prove quotas[..zone][1..] == quotas[1..][..zone - 1]
+    divides_in_turn(index, quotas[0] + 1, number_of(quotas[1..][..zone - 1]))
+  }
+}
+
+pub proof fn a_step_back_is_one_fewer(index: Int, quotas: [Int], zone: Int) {
+  require index >= 0, are_quotas(quotas), 0 <= zone < quotas.size
+  require numbered(index, quotas)[zone] > 0
+
+  spec step = number_of(quotas[..zone])
+  claim index >= step
+  claim numbered(index - step, quotas) == one_fewer_in(numbered(index, quotas), zone)
+
+  size = quotas[0] + 1
+  if zone > 0 {
+    a_step_back_is_one_fewer(index / size, quotas[1..], zone - 1)
+    prove quotas[..zone][1..] == quotas[1..][..zone - 1]
+    whole_turns(index, size, number_of(quotas[1..][..zone - 1]))
+  } else {
+    prove (index - 1) / size == index / size and (index - 1) % size == index % size - 1
+  }
+}
+
+pub proof fn only_the_first_is_empty(index: Int, quotas: [Int]) {
+  require 0 <= index < number_of(quotas), are_quotas(quotas)
+  claim (numbered(index, quotas) == List.filled(quotas.size, 0)) == (index == 0)
+
+  if quotas.size > 0 {
+    only_the_first_is_empty(index / (quotas[0] + 1), quotas[1..])
+  }
+}
+
+pub proof fn the_last_is_full(quotas: [Int]) {
+  require are_quotas(quotas)
+  claim numbered(number_of(quotas) - 1, quotas) == quotas
+
+  if quotas.size > 0 {
+    the_last_is_full(quotas[1..])
+    prove (number_of(quotas) - 1) / (quotas[0] + 1) == number_of(quotas[1..]) - 1
+    prove (number_of(quotas) - 1) % (quotas[0] + 1) == quotas[0]
+  }
+}
