@@ -161,6 +161,11 @@ pub fn marked_map(field: Field) -> List<Text> {
   List.filled_by(2 * field.rows.size, at => drawn_line(field, at))
 }
 
+pub proof fn zones_never_change_the_marked_map(field: Field, other: Field) {
+  require other.width == field.width, other.rows == field.rows
+  claim marked_map(other) == marked_map(field)
+}
+
 fn row_of_zones(field: Field, row: Size) -> Text {
   require row < field.rows.size
   claim is_zone_line(result, field, row)

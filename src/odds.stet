@@ -2,8 +2,8 @@
 import big { Nat }
 import ./field { Field, Plot, zone_count }
 import ./placements {
-  by_zone, choose_in_each, has_zones, in_zone, keeps, markings, observed_by_zone, pairs_in,
-  with_at_least, with_pairs,
+  by_zone, choose, observed_in, stressed_in, choose_in_each, has_zones, in_zone, keeps, markings,
+  observed_by_zone, pairs_in, with_at_least, with_pairs,
 }
 import ./strip { Direction }
 import ./sweep { count_at }
@@ -98,4 +98,31 @@ pub proof fn false_alarms_are_rare(
 
   placements.total_is_ways_to_choose(plots, zones, quotas)
   alarms_from(plots, zones, quotas, threshold, 0)
+}
+
+// If the observed plots all share a zone, as they do without a zone map, then every placement of
+// the stressed plots on the observed ones is counted. So a single zone gives the same odds as none.
+pub proof fn one_zone_rules_nothing_out(field: Field, direction: Direction, zone: Int, pairs: Int) {
+  spec surveyed = strip.laid_out(strip.lines_of(field, direction))
+  spec zoned = strip.zones_laid_out(field, direction)
+  spec quotas = field.by_zone(:stressed)
+  spec placed = field.rows.sum(row => stressed_in(row))
+  spec observed = field.rows.sum(row => observed_in(row))
+
+  require 0 <= zone < zone_count
+  require every row in 0..field.rows.size, column in 0..field.width {
+    field.rows[row][column] == :unobserved or field.zone_of(row, column) == zone
+  }
+
+  claim with_pairs(surveyed, zoned, quotas, pairs) == markings(surveyed)
+    .count(marking => stressed_in(marking) == placed and pairs_in(marking) == pairs)
+  claim with_at_least(surveyed, zoned, quotas, pairs) == markings(surveyed)
+    .count(marking => stressed_in(marking) == placed and pairs_in(marking) >= pairs)
+  claim choose_in_each(field.observed_by_zone(), quotas) == choose(observed, placed)
+
+  strip.has_the_grid_plots(field, direction)
+  other_zones_are_empty(field, zone)
+  one_zone_has_all(surveyed, zoned, zone)
+  only_the_total_is_kept(surveyed, zoned, zone)
+  choosing_in_one(field.observed_by_zone(), quotas, zone)
 }

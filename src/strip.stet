@@ -2,8 +2,8 @@
 // that direction just when they're next to each other in the strip.
 import ./field { Field, Plot, Zone, no_zone, zone_count }
 import ./placements {
-  by_zone, ends_stressed, has_same_gaps, in_zone, markings, observed_by_zone, observed_in, pairs_in,
-  stressed_in,
+  by_zone, ends_stressed, has_same_gaps, has_zones, in_zone, markings, observed_by_zone,
+  observed_in, pairs_in, stressed_in,
 }
 
 part proofs/strip
@@ -157,11 +157,27 @@ pub proof fn placements_are_counted_as_on_the_grid(
   claim pairs_in(placed) == grid_pairs(other, direction)
   claim if placed == surveyed { other.rows == field.rows }
 
+  // It keeps the zones on the strip just when it keeps them on the grid.
+  claim if other.zones == field.zones {
+    by_zone(placed, zones_laid_out(field, direction), :stressed) == other.by_zone(:stressed)
+  } by {
+    prove zone_lines(other, direction) == zone_lines(field, direction)
+    zones_have_their_grid_plots(other, direction)
+  }
+
   lines_keep_their_gaps(field, other, direction)
   laying_out_keeps_places(lines_of(other, direction), lines_of(field, direction))
   placements.each_marking_is_listed_once(surveyed, placed)
   laying_out_keeps_totals(lines_of(other, direction))
   columns_have_the_same_plots(other)
+  lines_have_the_grid_pairs(other, direction)
+}
+
+pub proof fn zones_never_change_the_pairs(field: Field, other: Field, direction: Direction) {
+  require other.width == field.width, other.rows == field.rows
+  claim grid_pairs(other, direction) == grid_pairs(field, direction)
+
+  lines_have_the_grid_pairs(field, direction)
   lines_have_the_grid_pairs(other, direction)
 }
 

@@ -107,3 +107,68 @@ proof fn alarms_from(plots: [Plot], zones: [Int], quotas: [Int], threshold: Thre
     })
   }
 }
+
+proof fn other_zones_are_empty(field: Field, zone: Int) {
+  require every row in 0..field.rows.size, column in 0..field.width {
+    field.rows[row][column] == :unobserved or field.zone_of(row, column) == zone
+  }
+
+  claim every other in 0..zone_count {
+    other == zone
+      or field.number_in(other, :healthy) == 0 and field.number_in(other, :stressed) == 0
+  }
+}
+
+spec fn is_all_in(plots: [Plot], zones: [Int], zone: Int) -> Bool {
+  0 <= zone < zone_count and has_zones(plots, zones) and every other in 0..zone_count {
+    other == zone
+      or in_zone(plots, zones, other, :healthy) + in_zone(plots, zones, other, :stressed) == 0
+  }
+}
+
+proof fn one_zone_has_all(plots: [Plot], zones: [Int], zone: Int) {
+  require is_all_in(plots, zones, zone)
+  claim in_zone(plots, zones, zone, :stressed) == stressed_in(plots)
+  claim in_zone(plots, zones, zone, :healthy) + stressed_in(plots) == observed_in(plots)
+
+  if plots.size > 0 {
+    one_zone_has_all(plots[..plots.size - 1], zones, zone)
+    last = zones[plots.size - 1]
+    prove last == zone
+      or in_zone(plots, zones, last, :healthy) + in_zone(plots, zones, last, :stressed) == 0
+  }
+}
+
+proof fn only_the_total_is_kept(plots: [Plot], zones: [Int], zone: Int) {
+  require is_all_in(plots, zones, zone)
+  claim every marking in markings(plots) {
+    keeps(marking, zones, by_zone(plots, zones, :stressed))
+      == (stressed_in(marking) == stressed_in(plots))
+  } by {
+    markings_share_a_zone(plots, zones, zone)
+    prove is_all_in(marking, zones, zone) by {
+      prove every other in 0..zone_count {
+        other == zone
+          or in_zone(marking, zones, other, :healthy) + in_zone(marking, zones, other, :stressed)
+            == 0
+      } by {
+        markings_share_a_zone(plots, zones, other)
+      }
+    }
+
+    one_zone_has_all(plots, zones, zone)
+    one_zone_has_all(marking, zones, zone)
+    prove by_zone(marking, zones, :stressed)[zone] == stressed_in(marking)
+    prove if stressed_in(marking) == stressed_in(plots) {
+      by_zone(marking, zones, :stressed) == by_zone(plots, zones, :stressed)
+    }
+  }
+}
+
+proof fn choosing_in_one(from: [Int], chosen: [Int], zone: Int) {
+  require chosen.size == from.size, zone < from.size
+  require every other in 0..from.size { other == zone or from[other] == 0 and chosen[other] == 0 }
+  claim choose_in_each(from, chosen) == if zone < 0 { 1 } else { choose(from[zone], chosen[zone]) }
+
+  if from.size > 0 { choosing_in_one(from[1..], chosen[1..], zone - 1) }
+}

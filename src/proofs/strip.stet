@@ -219,3 +219,25 @@ proof fn zones_have_their_grid_plots(field: Field, direction: Direction) {
     zone_has_its_grid_plots(field, direction, zone, :healthy)
   }
 }
+
+pub proof fn has_the_grid_plots(field: Field, direction: Direction) {
+  spec plots = laid_out(lines_of(field, direction))
+  spec zones = zones_laid_out(field, direction)
+  claim stressed_in(plots) == field.rows.sum(row => stressed_in(row))
+  claim observed_in(plots) == field.rows.sum(row => observed_in(row))
+  claim has_zones(plots, zones)
+  claim by_zone(plots, zones, :stressed) == field.by_zone(:stressed)
+  claim observed_by_zone(plots, zones) == field.observed_by_zone()
+
+  laying_out_keeps_totals(lines_of(field, direction))
+  columns_have_the_same_plots(field)
+  zones_have_their_grid_plots(field, direction)
+  gaps_are_zones(zone_lines(field, direction))
+}
+
+proof fn gaps_are_zones(lines: [List<Int>]) {
+  require every line in lines, zone in line { 0 <= zone < zone_count }
+  claim every zone in with_gaps(lines, no_zone) { 0 <= zone < zone_count }
+
+  if lines.size > 0 { gaps_are_zones(lines[..lines.size - 1]) }
+}
