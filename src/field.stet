@@ -163,7 +163,6 @@ fn parse_row(text: Str, line: Int, kind: MapKind) -> List<Char> {
   for mark in text.chars {
     invariant row + marks_of(_rest.chars.remaining()) == marks_on(text)
     invariant has_only_marks(text, kind) == every later in _rest.chars { is_allowed(later, kind) }
-    invariant every later in _rest.chars { text.chars.remaining().has(later) }
 
     if mark is ' ' | '\t' { continue }
     if not kind.has_mark(mark) { fail MapError.unknown_mark(line, mark) }
@@ -216,12 +215,6 @@ pub fn parse_grid(map: Str, kind: MapKind) -> Grid {
   var rows = List<List<Char>>(), blank_line: Int? = none, start = 0
   for index, text in lines {
     invariant rows == rows_on(lines[..index])
-    invariant every at, row in rows {
-      start + at < index
-        and row == marks_on(lines[start + at])
-        and rows_on(lines[..start + at]).size == at
-    }
-
     invariant 0 <= start and start + rows.size <= index
     invariant (blank_line is none) == (start + rows.size == index)
     invariant if blank_line is some(blank) { blank == start + rows.size + 1 }

@@ -176,9 +176,6 @@ pub proof fn placements_are_counted_as_on_the_grid(
 pub proof fn zones_never_change_the_pairs(field: Field, other: Field, direction: Direction) {
   require other.width == field.width, other.rows == field.rows
   claim grid_pairs(other, direction) == grid_pairs(field, direction)
-
-  lines_have_the_grid_pairs(field, direction)
-  lines_have_the_grid_pairs(other, direction)
 }
 
 // Returns how many times a stressed plot comes straight after another.

@@ -91,8 +91,6 @@ fn count_observed(strip: [Plot], zones: [Zone]) -> List<Int> {
 
   var counts = List.filled(zone_count, 0)
   for at, plot in strip {
-    invariant counts == observed_by_zone(strip[..at], zones)
-
     if plot != :unobserved { counts[zones[at]] += 1 }
   }
 

@@ -9,13 +9,7 @@ proof fn one_more_to_choose_from(from: [Int], chosen: [Int], zone: Int) {
   claim choose_in_each(from, chosen)
     == choose_in_each(fewer, chosen) + choose_in_each(fewer, one_fewer_in(chosen, zone))
 
-  if zone > 0 {
-    one_more_to_choose_from(from[1..], chosen[1..], zone - 1)
-    prove fewer[1..] == one_fewer_in(from[1..], zone - 1)
-    prove one_fewer_in(chosen, zone)[1..] == one_fewer_in(chosen[1..], zone - 1)
-  } else {
-    prove fewer[1..] == from[1..] and one_fewer_in(chosen, zone)[1..] == chosen[1..]
-  }
+  if zone > 0 { one_more_to_choose_from(from[1..], chosen[1..], zone - 1) }
 }
 
 proof fn nothing_to_choose_from(from: [Int], chosen: [Int]) {
@@ -55,7 +49,6 @@ proof fn keeping_is_ways_to_choose(strip: [Plot], zones: [Int], quotas: [Int]) {
     zone = zones[before.size]
     keeping_is_ways_to_choose(before, zones, quotas)
     markings_are_as_long(before)
-    prove strip == before + [last]
     observed_grows(before, last, zones)
     if last == :unobserved {
       splits_shift(markings(before), :unobserved, zones, zone, quotas)
@@ -67,6 +60,5 @@ proof fn keeping_is_ways_to_choose(strip: [Plot], zones: [Int], quotas: [Int]) {
     }
   } else {
     nothing_to_choose_from(observed_by_zone(strip, zones), quotas)
-    prove by_zone([], zones, :stressed) == observed_by_zone(strip, zones)
   }
 }

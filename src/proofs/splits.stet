@@ -10,20 +10,12 @@ proof fn divides_in_turn(index: Int, first: Int, second: Int) {
   claim index / (first * second) == index / first / second
 }
 
-proof fn whole_turns(index: Int, size: Int, turns: Int) {
-  require size > 0, 0 <= turns <= index / size, index >= 0
-  claim index >= size * turns
-  claim (index - size * turns) / size == index / size - turns
-  claim (index - size * turns) % size == index % size
-}
-
 pub proof fn wheel_shows_its_zone(index: Int, quotas: [Int], zone: Int) {
   require index >= 0, are_quotas(quotas), 0 <= zone < quotas.size
   claim numbered(index, quotas)[zone] == index / number_of(quotas[..zone]) % (quotas[zone] + 1)
 
   if zone > 0 {
     wheel_shows_its_zone(index / (quotas[0] + 1), quotas[1..], zone - 1)
-    prove quotas[..zone][1..] == quotas[1..][..zone - 1]
     divides_in_turn(index, quotas[0] + 1, number_of(quotas[1..][..zone - 1]))
   }
 }
@@ -36,13 +28,8 @@ pub proof fn a_step_back_is_one_fewer(index: Int, quotas: [Int], zone: Int) {
   claim index >= step
   claim numbered(index - step, quotas) == one_fewer_in(numbered(index, quotas), zone)
 
-  size = quotas[0] + 1
   if zone > 0 {
-    a_step_back_is_one_fewer(index / size, quotas[1..], zone - 1)
-    prove quotas[..zone][1..] == quotas[1..][..zone - 1]
-    whole_turns(index, size, number_of(quotas[1..][..zone - 1]))
-  } else {
-    prove (index - 1) / size == index / size and (index - 1) % size == index % size - 1
+    a_step_back_is_one_fewer(index / (quotas[0] + 1), quotas[1..], zone - 1)
   }
 }
 
@@ -59,9 +46,5 @@ pub proof fn the_last_is_full(quotas: [Int]) {
   require are_quotas(quotas)
   claim numbered(number_of(quotas) - 1, quotas) == quotas
 
-  if quotas.size > 0 {
-    the_last_is_full(quotas[1..])
-    prove (number_of(quotas) - 1) / (quotas[0] + 1) == number_of(quotas[1..]) - 1
-    prove (number_of(quotas) - 1) % (quotas[0] + 1) == quotas[0]
-  }
+  if quotas.size > 0 { the_last_is_full(quotas[1..]) }
 }

@@ -103,7 +103,6 @@ proof fn zones_add_up(
 
   if second.size > 0 {
     zones_add_up(first, second[..second.size - 1], zones, more, zone, kind)
-    prove (first + second)[..first.size + second.size - 1] == first + second[..second.size - 1]
   } else {
     in_zone_by_index(
       first,
