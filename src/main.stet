@@ -121,7 +121,7 @@ fn main() -> u8 {
       }
   }
 
-  claim before read_input(path) {
+  claim before io.reader_or_stdin(path) {
     any cli.read<Options>(_, _, _, _, _) returned given {
       identical(path, given.map.path())
         or given.zones is some(file) and identical(path, file.path())
