@@ -32,46 +32,113 @@ Exact odds, among all placements of the stressed plots on the observed ones:
 - **The spacing** has to be even, or the map is refused. Divide all its plots in the same way: by nothing, by one space, or by one tab, as in a spreadsheet's export. Begin every row with the same number of spaces. Write `?` for a gap, and don't leave a blank or an empty cell. `# #` is always two neighbors, so a blank that leaves a map evenly spaced can't be noticed.
 - **The threshold** is a decimal or a fraction between 0 and 1, such as `0.05` or `1/60`. It has no default. Each direction is held to it separately, so halve it for one limit on both.
 - **`--counts`** also lists how many placements make each number of pairs.
-- **The exit code** is 0 for a report, whatever its verdicts, 1 for a malformed map, 2 for a bad option or an unreadable file, and 3 if the report couldn't be written. If its reader closes the pipe early, as `head` does, it ends quietly with 141.
+- **The exit code** is 0 for a report, whatever its verdicts, 1 for a malformed map or refused zones, 2 for a bad option or an unreadable file, and 3 if the report couldn't be written. If its reader closes the pipe early, as `head` does, it ends quietly with 141.
 
 "No clustering shown" means that chance could explain the map, and not that the plots are known to be scattered.
 
 A field can be any length, but the time grows with about the square of its plots times the square of its stressed plots. On four cores, 8 × 100 plots with 120 stressed take half a second, 8 × 250 with 200 take 3 seconds, and 8 × 500 with 400 take 40 seconds and 60 MB. A heavily stressed field is much slower: 8 × 250 with 1,000 take a minute and 270 MB.
 
+## Allowing for zones
+
+A wet end, or strips of two varieties, can make one part of a field more stressed than the rest, and that alone looks like patches. `--zones FILE` asks whether there are patches beyond what such zones explain. It counts only the placements that keep each zone's number of stressed plots, on that zone's observed plots.
+
+**Draw the zones from what was known before the survey, and never around the stressed plots.** A zone that's drawn around a patch explains it away, and the odds then mean nothing.
+
+Without its zones, this field is called clustered in both directions. With them:
+
+```
+$ ./patches --threshold 0.05 --zones examples/wet-end-zones.txt examples/wet-end.txt
+    1 2 3 4 5 6 7 8    Plots: 82 healthy, 14 stressed, 0 unobserved
+ 1  . . . . #-#-# .    Threshold: 0.05 for each direction
+              | |      Zones: 2
+ 2  . . . . . #-#-#
+              |        Along rows: no clustering shown
+ 3  #-# . . . # . .      Stressed pairs: 6
+      |       |          Chance of 6 or more: just under 0.09115
+ 4  . # . . . #-# .
+                       Across rows: no clustering shown
+ 5  . . . . . . . .      Stressed pairs: 5
+                         Chance of 5 or more: just under 0.1765
+ 6  . . . . . . # .
+
+ 7  . . . . . . . .
+
+ 8  . . . . . . . .
+
+ 9  . . . . . . . .
+
+10  . . . . . . . .
+
+11  . # . . . . . .
+
+12  . . . . . . . .
+
+# stressed   . healthy   ? unobserved   - pair along a row   | pair across rows
+
+    1 2 3 4 5 6 7 8    Zone D: 62 healthy, 2 stressed, 0 unobserved
+ 1  W W W W W W W W    Zone W: 20 healthy, 12 stressed, 0 unobserved
+ 2  W W W W W W W W
+ 3  W W W W W W W W
+ 4  W W W W W W W W
+ 5  D D D D D D D D
+ 6  D D D D D D D D
+ 7  D D D D D D D D
+ 8  D D D D D D D D
+ 9  D D D D D D D D
+10  D D D D D D D D
+11  D D D D D D D D
+12  D D D D D D D D
+
+Exact odds, among all placements that keep each zone's number of stressed plots:
+  Along rows, 6 or more pairs: 41,489,943,264 in 455,198,365,440
+  Across rows, 5 or more pairs: 80,337,448,072 in 455,198,365,440
+```
+
+- **The zone map** has a capital letter, A to Z, for each plot of the field. Plots with the same letter are one zone, whether or not they touch. An unobserved plot may have a letter, or `?` for no zone. The file follows the map's rules for lines, cells and spacing, but needn't be spaced as the map is. Give `-` to read it from standard input, unless the map is read from there.
+- **Pairs** are the same as without zones, so two stressed neighbors are a pair even where a border runs between them. There are still just two tests, each of the whole field.
+- **It's refused** if it's malformed, has another size than the field, or gives `?` for an observed plot.
+- **The limit is 20,000.** Add one to each zone's number of stressed plots, and multiply those: four zones of ten make 11 × 11 × 11 × 11 = 14,641. Zones that make more than 20,000 are refused at once, so merge some.
+
+The time grows with that product, with the field's length and with its stressed plots. On four cores, 8 × 40 plots with four zones of ten stressed take 2 to 5 seconds in bands or strips, and 3 to 11 seconds and 70 MB if the zones are mixed all over the field. Those mixed zones take 20 to 30 seconds on 8 × 200. Near the limit, 8 × 100 with two zones of 140 take 40 seconds and 900 MB.
+
 ## What's proved
 
-These hold for every map and threshold, whenever the run finishes. The proofs go from the map's bytes and the threshold's text to the bytes that are printed.
+These hold for every map, zone map and threshold, whenever the run finishes. The proofs go from the maps' bytes and the threshold's text to the bytes that are printed.
 
-**Reading** (src/threshold.stet, and src/field.stet and src/spacing.stet in the terms of src/map_format.stet)
+**Reading** (src/threshold.stet, and src/field.stet, src/spacing.stet and src/zones.stet in the terms of src/map_format.stet)
 - The threshold is exactly the number that was written. Every decimal or fraction between 0 and 1 that's written like `0.05`, `.05` or `1/20` is accepted, and nothing else.
 - A map is accepted just when it's well formed: it has only the three marks, spaces and tabs, and at least one row, its rows have the same number of plots and at most eight, no blank line comes between them, no empty cell comes before a plot, and it's evenly spaced. The field then has just the plots that were written, each in its place.
 - When a map is refused for one of those, it has that fault, on the line that was found. For spacing, that's the first line that breaks the rule.
 - The rows of an accepted map line up as they were typed: if two rows have no tabs, neither has a blank before or between its plots where the other has a plot.
+- A zone map fits just when it's well formed in the same way, with capital letters and `?` for its marks, has the field's rows and columns, and has a letter for each observed plot. Each plot then has the zone that was written for it. Otherwise it's refused, and it really has the fault that was found: on that line, or with those two sizes.
 
 **The odds** (src/odds.stet and src/strip.stet, in the terms of src/placements.stet)
 - The pairs found are the stressed plots that are side by side in a row, or one above the other in a column. Nothing links through an unobserved plot or around an edge.
-- Each count, and the tail, is what listing every placement on the observed plots would give. That list has each placement once, and never makes an unobserved plot healthy or stressed.
-- Each placement on the grid is counted once, with the pairs that it makes on the grid.
-- The counts total exactly the number of ways to choose the stressed plots from the observed ones.
+- Each count, and the tail, is what you'd get by listing every placement on the observed plots, and keeping those that have each zone's number of stressed plots. That list has each placement once, and never makes an unobserved plot healthy or stressed.
+- Each placement on the grid is counted once, with the pairs that it makes on the grid, if it keeps each zone's number on the grid. No other is counted.
+- The counts total exactly the number of ways to choose the stressed plots from the observed ones. With zones, that's the product of each zone's ways.
+- Zones never change the pairs found or the marked map. A single zone rules out no placement, so it gives the same odds as none.
 - Clustering is declared when the exact tail chance is at or below the threshold, and only then.
-- It's never declared in a direction that has no pairs. If the stressed plots are placed at random, the chance of a false alarm in one direction is at most the threshold.
+- It's never declared in a direction that has no pairs. If the stressed plots are placed at random, within their zones if there are any, the chance of a false alarm in one direction is at most the threshold.
 
 **The report** (src/report.stet in the terms of src/report_format.stet, src/chance.stet and src/drawing.stet)
 - Each verdict, number of pairs, chance, line of exact odds and table belongs to the direction that it's printed under. The numbers of plots are the field's, and the threshold is shown as it was written.
 - A table has every number of pairs from 0 to the most that a placement makes, with the field's own row marked.
 - A short chance without "just under" is exact. With those words it's above the exact chance, by less than a thousandth of it.
 - The marked map has each plot in its place, under its column's number and beside its row's, and a link between two plots just when they're stressed neighbors.
+- The zone map is drawn with each plot's letter in its place. Beside it, each letter that it has gets one line, in alphabetical order, with that zone's numbers of plots, and `Zones:` counts those letters.
 
 **The command** (src/main.stet)
-- Once a well-formed map has been read, the command prints that report and exits with 0, unless writing fails. For any other map, it prints nothing to standard output and exits with 1.
+- Once the files have been read, if the map is well formed and any zones fit it and are within the limit of 20,000, the command prints that report and exits with 0, unless writing fails. Otherwise it prints nothing to standard output and exits with 1.
 
 ## What's only tested
 
-- Splitting the command line into options and reading the file or standard input, which Stet's libraries do, and the exit code 2 when either fails.
+- Splitting the command line into options and reading the files or standard input, which Stet's libraries do, and the exit code 2 when either fails or `-` is given for both files.
 - The exit code when writing fails. The command is proved to return 3, but a closed pipe ends the run first, with 141.
-- The wording of the error messages, including how a fault's line and numbers are written into them.
+- The wording of the error messages, including how a fault's line and numbers are written into them, and that the map's fault is reported ahead of the zone map's.
 - The legend's words, and that the tables' columns line up.
 - That a short chance is the least four-digit number that isn't below the exact one, has no trailing zeros, and has an exponent only below 0.000001.
+- That 40 rows with four zones of ten take under a minute.
 - That a run finishes and doesn't crash. Indexes, overflow and the helpers' `require` lines are checked at run time where the compiler can't prove them, so a slip there would stop the run, and not give a wrong number.
 
-The proofs rely on what Stet's libraries claim, as of big numbers and of splitting text into lines. In case a claim itself is wrong, the tests compare the odds and the printed report with trying every placement on small fields, and with a second method on large ones, and compare the map's reader with a second one on short texts. They also check that the plots of a spreadsheet or a typed map keep their places, whichever are left blank, and that a field reads the same however it's evenly divided and indented.
+The proofs rely on what Stet's libraries claim, as of big numbers and of splitting text into lines. In case a claim itself is wrong, the tests compare the odds and the printed report with trying every placement on small fields, and with a second method on large ones, both with zones and without, and compare the map's reader with a second one on short texts. They also check that the plots of a spreadsheet or a typed map keep their places, whichever are left blank, and that a field reads the same however it's evenly divided and indented.

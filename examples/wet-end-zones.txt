@@ -1,0 +1,12 @@
+WWWWWWWW
+WWWWWWWW
+WWWWWWWW
+WWWWWWWW
+DDDDDDDD
+DDDDDDDD
+DDDDDDDD
+DDDDDDDD
+DDDDDDDD
+DDDDDDDD
+DDDDDDDD
+DDDDDDDD
