@@ -1,7 +1,7 @@
 # Notes
 
 ## Open questions
-None.
+- Are the rows on either side of a skipped row neighbors? The ticket says to drop the skipped rows, and none of its cases skips one in the middle of the field. I've taken it that they aren't, since their plots share no side, and closing them up would make pairs that the field doesn't have (rules 1 and 13).
 
 ## Rules that must always hold
 1. The odds are exact: every placement of the stressed plots is counted once, under the number of neighboring pairs that it really makes. With zones, those are the placements that keep each zone's number of stressed plots, and no other is counted.
@@ -15,11 +15,16 @@ None.
 9. When a map is refused for its spacing, the line that's named really breaks the rule.
 10. Zones never change the marked map or the pairs found, and a single zone gives the same odds as none.
 11. A zone map that doesn't fit the field is refused, and never guessed at.
+12. Two accepted maps that differ only in their skipped rows get the same report.
+13. Skipping rows never makes plots neighbors. Nothing pairs across a skipped row, on the marked map or in any placement that's counted.
+14. Without `--skip-rows`, every report and its speed are what they were before there was that option.
+
+With `--skip-rows`, the rules about plots, placements and zones' numbers are about the rows that remain. The rules about refusing a map or a zone map are about the whole file.
 
 ## Other rules
 - A row is one line of the map, whichever way the crop's rows run.
-- The threshold applies to each direction by itself. The report has those two tests, each of the whole field, and none of both directions together or of one zone.
-- If `--threshold` or `--zones` is given twice, the last one is used, and the earlier one isn't checked.
+- The threshold applies to each direction by itself. The report has those two tests, each of the whole field less any skipped rows, and none of both directions together or of one zone.
+- If `--threshold`, `--zones` or `--skip-rows` is given twice, the last one is used, and the earlier one isn't checked.
 - A field's length has no limit. The times in README.md are good enough.
 - Only plots that share a side are neighbors. Diagonal ones aren't.
 - Blank lines before and after the map are ignored. One between rows is refused, since it might mean a gap in the field.
@@ -33,6 +38,9 @@ None.
 - `--counts` lists every number of pairs from 0 to the most that any placement makes.
 - `Zones:` counts the different letters, and each has its line, even one with no observed plot. A plot with `?` is in no zone's line.
 - Every refusal of a zone map has the word "zones". One that's malformed, or has `?` for an observed plot, is named by its line in the file. One of the wrong size gets both sizes.
-- Only the first fault is reported, in this order: `-` for both files, an unreadable map, an unreadable zone file, a malformed map, a malformed zone map, its size, a `?` for an observed plot, and too much to count.
+- Only the first fault is reported, in this order: a bad option, such as a malformed list of rows, `-` for both files, an unreadable map, an unreadable zone file, a malformed map, a malformed zone map, its size, a `?` for an observed plot, a skipped row that the map doesn't have, a list that leaves no row, and too much to count.
 - A zone map's row of more than eight plots is malformed, as a map's is, so it's refused by its line and not by the two sizes.
 - The limit of 20,000 applies whenever `--zones` is given, even to a single zone, and never without it.
+- A number in `--skip-rows` may have leading zeros and any number of digits, and a range may be of one row, as in `3-3`. A huge number is a row that the map doesn't have, and not a malformed list.
+- Every refusal of a list of rows has the words "skip-rows". If the map lacks some of its rows, the refusal names the end of the first item that goes too far.
+- Only the row numbers show where rows were skipped. The marked map has its usual one line between two rows, with no links on it.
