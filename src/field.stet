@@ -21,11 +21,46 @@ pub type Zone = Int where 0 <= it < zone_count
 pub const zone_count = 27
 pub const no_zone: Zone = 0
 
-pub data Field { width: Width, rows: List<List<Plot>>, zones: List<List<Zone>>? = none }
+// `list` names the skipped rows as it was written, and `kept` has the other rows' numbers on the
+// map.
+pub data Skipped { list: Text, kept: List<Size> } where kept.is_sorted()
+
+// Skipped rows are in neither `rows` nor `zones`.
+pub data Field {
+  width: Width,
+  rows: List<List<Plot>>,
+  zones: List<List<Zone>>? = none,
+  skipped: Skipped? = none,
+}
   where every row in rows { row.size == width },
     if zones is some(zoned) {
       zoned.size == rows.size and every row in zoned { row.size == width }
-    }
+    },
+    if skipped is some(some_rows) { some_rows.kept.size == rows.size }
+
+// Returns the number that a row has on the whole map, counted from 1.
+pub fn Field.number_at(self, row: Size) -> Size {
+  require row < @rows.size
+  claim result == @row_number(row)
+
+  if @skipped is some(skipped) { skipped.kept[row] } else { row + 1 }
+}
+
+pub spec fn Field.row_number(self, row: Int) -> Int {
+  if @skipped is some(skipped) and 0 <= row < @rows.size { skipped.kept[row] } else { row + 1 }
+}
+
+// Skipped rows lie between this row and the one before it, so their plots aren't neighbors.
+pub fn Field.follows_gap(self, row: Size) -> Bool {
+  require row < @rows.size
+  claim result == @has_gap_above(row)
+
+  row > 0 and @number_at(row) != @number_at(row - 1) + 1
+}
+
+pub spec fn Field.has_gap_above(self, row: Int) -> Bool {
+  0 < row < @rows.size and @row_number(row) != @row_number(row - 1) + 1
+}
 
 // Returns how many of the field's plots are of this kind.
 pub fn Field.count(self, kind: Plot) -> Int {
@@ -257,7 +292,7 @@ fn plot_marked(mark: Char) -> Plot {
 pub fn parse(map: Str) -> Field {
   claim succeeds == is_well_formed(map.lines(), :survey)
   claim if succeeds {
-    result.rows == plots_on(map.lines()) and result.zones is none
+    result.rows == plots_on(map.lines()) and result.zones is none and result.skipped is none
   }
 
   claim if fails error { is_true_of(error, map.lines(), :survey) }

@@ -1,6 +1,7 @@
 // A slow model for the tests, which tries every placement on the grid itself. It's written from the
 // spec, and shares only types with the program.
 import ./field { Field, Plot, Width }
+import ./row_list { RowList }
 import ./strip { Direction }
 
 // Few enough plots that every placement can be tried.
@@ -30,6 +31,16 @@ pub fn SmallZones.map_for(self, field: Field) -> Text {
   }
 
   map
+}
+
+// The rows to skip in a small field.
+pub data SmallSkips { is_skipped: [Bool; 12] }
+
+// Returns a list of some of the field's rows, or none if it would have no rows or all of them.
+pub fn SmallSkips.list_for(self, field: Field) -> RowList? {
+  rows = List.filled_by(field.rows.size, row => row).filter(row => @is_skipped[row])
+  if rows.size == field.rows.size { return none }
+  RowList.read(rows.map(row => "{row + 1}").join(","))
 }
 
 // Returns the row and column of each plot that passes the test.

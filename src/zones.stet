@@ -44,6 +44,7 @@ pub fn add(take surveyed: Field, map: Str) -> Field {
     result.rows == surveyed.rows and result.zones is some(zoned) and zoned == zones_on(map.lines())
   }
 
+  claim if succeeds { result.skipped == surveyed.skipped }
   claim if fails error { is_true_of_zones(error, map.lines(), surveyed.rows) }
 
   grid = field.parse_grid(map, :zones) catch e { fail ZoneError.malformed(e) }

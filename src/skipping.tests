@@ -1,0 +1,42 @@
+import ./model
+import ./zones
+
+fn without(whole: Field, written: Str) -> Field {
+  drop_rows(whole, RowList.read(written) else panic("the test's list is valid"))
+}
+
+test "the other rows keep their plots, zones and numbers" {
+  whole = zones.add(field.parse("##\n#.\n??\n.?\n.."), "HH\nAB\n??\nC?\nHH")
+  expected = zones.add(field.parse("#.\n.?"), "AB\nC?")
+  expect without(whole, "5,1,3")
+    == Field { ..expected, skipped: Skipped { list: "5,1,3", kept: [2, 4] } }
+}
+
+test "there's a gap only where skipped rows lay between two others" {
+  rest = without(field.parse(".\n".repeat(8)), "1,4-5,8")
+  expect List.filled_by(4, row => (rest.number_at(row), rest.follows_gap(row)))
+    == [(2, false), (3, false), (6, true), (7, false)]
+}
+
+test "a row that the map doesn't have is refused, and so is a list that leaves none" {
+  whole = field.parse("\n##.\n.#.\n...\n")
+  expect without(whole, each("4", "3-4", "1-4")) fails :no_such_row(_, 3)
+  expect without(whole, each("1-3", "1,2-3", "3,2,1,1")) fails :no_row_left
+}
+
+test "nothing is left of what the skipped rows had" (
+  small: model.SmallField,
+  drawn: model.SmallZones,
+  skips: model.SmallSkips,
+) {
+  whole = zones.add(small.field(), drawn.map_for(small.field()))
+  list = skips.list_for(whole) else return
+  var rows = copy whole.rows, zoned = copy (whole.zones else panic("the field has zones"))
+  for row in 0..rows.size {
+    if not skips.is_skipped[row] { continue }
+    rows[row] = List.filled(whole.width, :stressed)
+    zoned[row] = List.filled(whole.width, 8)
+  }
+
+  expect drop_rows(Field { ..whole, rows, zones: zoned }, list) == drop_rows(whole, list)
+}
