@@ -43,6 +43,16 @@ pub fn SmallSkips.list_for(self, field: Field) -> RowList? {
   RowList.read(rows.map(row => "{row + 1}").join(","))
 }
 
+// Returns the whole field, with no plot observed in the skipped rows. The other plots stay in their
+// places, so it has the pairs and the placements that skipping those rows should leave.
+pub fn SmallSkips.blanked(self, field: Field) -> Field {
+  rows = List.filled_by(field.rows.size, row => {
+    field.rows[row].map(plot => if @is_skipped[row] { Plot.unobserved } else { plot })
+  })
+
+  Field { ..field, rows }
+}
+
 // Returns the row and column of each plot that passes the test.
 pub fn positions(field: Field, passes: fn(Plot) -> Bool) -> List<(Int, Int)> {
   var found = List<(Int, Int)>()

@@ -1,5 +1,6 @@
 import ./field
 import ./model
+import ./skipping
 import ./zones
 
 fn threshold(written: Str) -> Threshold {
@@ -66,4 +67,23 @@ test "zones that are drawn around the stressed plots explain any patch away" {
   zoned = zones.add(field.parse("####\n....\n...."), "AAAA\nBBBB\nBBBB")
   odds = of(zoned, :along, threshold("0.999999"))
   expect "{odds.pairs}: {odds.as_clustered}/{odds.total} {odds.is_clustered}" == "3: 1/1 false"
+}
+
+test "with rows skipped, the counts agree with trying every placement on the other rows" (
+  small: model.SmallField,
+  drawn: model.SmallZones?,
+  skips: model.SmallSkips,
+  direction: Direction,
+) {
+  var whole = small.field()
+  if drawn is some(letters) { whole = zones.add(whole, letters.map_for(whole)) }
+  list = skips.list_for(whole) else return
+  blanked = skips.blanked(whole)
+  tried = model.pairs_of_each_placement(blanked, direction)
+
+  odds = of(skipping.drop_rows(whole, list), direction, threshold("0.3"))
+  expect odds.pairs
+    == model.pairs_among(model.positions(blanked, plot => plot == :stressed), direction)
+  expect "{odds.total}" == "{tried.size}"
+  for pairs, count in odds.counts { expect "{count}" == "{tried.count(made => made == pairs)}" }
 }

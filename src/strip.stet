@@ -15,7 +15,9 @@ spec fn pairs_with_left(field: Field, row: Int, column: Int) -> Bool {
 }
 
 spec fn pairs_with_above(field: Field, row: Int, column: Int) -> Bool {
-  field.is_stressed(row, column) and field.is_stressed(row - 1, column)
+  field.is_stressed(row, column)
+    and field.is_stressed(row - 1, column)
+    and not field.has_gap_above(row)
 }
 
 spec fn row_pairs(field: Field, row: Int) -> Int {
@@ -34,11 +36,27 @@ pub spec fn grid_pairs(field: Field, direction: Direction) -> Int {
   }
 }
 
+// A column of the field, with a gap wherever rows were skipped.
+spec fn broken<T: Exact>(column: [T], field: Field, gap: T) -> [T] {
+  last = column.last() else return []
+  row = column.size - 1
+  above = broken(column[..row], field, gap)
+  if field.has_gap_above(row) { above + [gap] + [last] } else { above + [last] }
+}
+
+spec fn plots_down(field: Field, column: Int) -> [Plot] {
+  field.rows.map(row => row.get(column) else :unobserved)
+}
+
+spec fn zones_down(field: Field, column: Int) -> [Int] {
+  range_list(0, field.rows.size).map(row => field.zone_of(row, column))
+}
+
 pub spec fn lines_of(field: Field, direction: Direction) -> [List<Plot>] {
   match direction {
     :along => field.rows
     :across =>
-      range_list(0, field.width).map(at => field.rows.map(row => row.get(at) else :unobserved))
+      range_list(0, field.width).map(at => broken(plots_down(field, at), field, :unobserved))
   }
 }
 
@@ -54,7 +72,7 @@ spec fn zone_lines(field: Field, direction: Direction) -> [List<Int>] {
   columns = range_list(0, field.width)
   match direction {
     :along => rows.map(row => columns.map(column => field.zone_of(row, column)))
-    :across => columns.map(column => rows.map(row => field.zone_of(row, column)))
+    :across => columns.map(column => broken(zones_down(field, column), field, no_zone))
   }
 }
 
@@ -62,10 +80,24 @@ pub spec fn zones_laid_out(field: Field, direction: Direction) -> [Int] {
   with_gaps(zone_lines(field, direction), no_zone)
 }
 
+// Puts an unobserved plot where rows were skipped, so that those on either side aren't linked.
+fn column_at(field: Field, column: Size) -> List<Plot> {
+  require column < field.width
+  claim result == broken(plots_down(field, column), field, :unobserved)
+
+  var line = List<Plot>()
+  for row, plots in field.rows {
+    if field.follows_gap(row) { line.push(:unobserved) }
+    line.push(plots[column])
+  }
+
+  line
+}
+
 fn columns(field: Field) -> List<List<Plot>> {
   claim result == lines_of(field, :across)
 
-  List.filled_by(field.width, at => field.rows.map(row => row[at]))
+  List.filled_by(field.width, at => column_at(field, at))
 }
 
 // Puts an unobserved plot after each line, so that its end isn't linked to the next one's start.
@@ -121,8 +153,15 @@ pub fn zones_of(field: Field, direction: Direction) -> List<Zone> {
     invariant zones == with_gaps(listed[..line], no_zone)
 
     for at in 0..length {
-      invariant zones == with_gaps(listed[..line], no_zone) + listed[line][..at]
+      invariant zones
+        == with_gaps(listed[..line], no_zone)
+          + if is_along {
+            listed[line][..at]
+          } else {
+            broken(zones_down(field, line)[..at], field, no_zone)
+          }
 
+      if not is_along and field.follows_gap(at) { zones.push(no_zone) }
       zones.push(if is_along { field.zone_at(line, at) } else { field.zone_at(at, line) })
     }
 
@@ -136,6 +175,7 @@ pub fn zones_of(field: Field, direction: Direction) -> List<Zone> {
 spec fn is_placement_on(other: Field, field: Field) -> Bool {
   other.width == field.width
     and other.rows.size == field.rows.size
+    and other.skipped == field.skipped
     and every row in 0..field.rows.size { has_same_gaps(other.rows[row], field.rows[row]) }
 }
 
@@ -174,7 +214,7 @@ pub proof fn placements_are_counted_as_on_the_grid(
 }
 
 pub proof fn zones_never_change_the_pairs(field: Field, other: Field, direction: Direction) {
-  require other.width == field.width, other.rows == field.rows
+  require other.width == field.width, other.rows == field.rows, other.skipped == field.skipped
   claim grid_pairs(other, direction) == grid_pairs(field, direction)
 }
 

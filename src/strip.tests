@@ -1,4 +1,6 @@
 import ./field
+import ./row_list { RowList }
+import ./skipping
 import ./zones
 
 // Returns the map's pairs along rows, and then across them.
@@ -25,4 +27,13 @@ test "each plot's zone is laid out with it" {
   expect zones_of(zoned, :along) == [1, 2, 0, 0, 3, 4, 5, 0]
   expect zones_of(zoned, :across) == [1, 3, 0, 2, 4, 0, 0, 5, 0]
   expect zones_of(field.parse("#.?\n.#."), :along) == List.filled(8, no_zone)
+}
+
+test "the rows on either side of skipped ones aren't neighbors" {
+  list = RowList.read("2-3") else panic("the list is valid")
+  rest = skipping.drop_rows(zones.add(field.parse("##\n".repeat(5)), "AB\nHH\nHH\nCD\nEF"), list)
+  expect count_pairs(of(rest, :along)) == 3
+  expect count_pairs(of(rest, :across)) == 2
+  expect zones_of(rest, :along) == [1, 2, 0, 3, 4, 0, 5, 6, 0]
+  expect zones_of(rest, :across) == [1, 0, 3, 5, 0, 2, 0, 4, 6, 0]
 }
