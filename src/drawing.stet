@@ -10,10 +10,15 @@ spec fn drawn_at(field: Field, down: Int, over: Int) -> u8 {
   row = down / 2
   column = over / 2
   is_stressed = field.is_stressed(row, column)
+  touches_next = field.row_number(row + 1) == field.row_number(row) + 1
   match (down % 2, over % 2) {
     (0, 0) => if is_stressed { '#' } else if field.is_healthy(row, column) { '.' } else { '?' }
     (0, _) => if is_stressed and field.is_stressed(row, column + 1) { '-' } else { ' ' }
-    (_, 0) => if is_stressed and field.is_stressed(row + 1, column) { '|' } else { ' ' }
+    (_, 0) => if is_stressed and field.is_stressed(row + 1, column) and touches_next {
+      '|'
+    } else {
+      ' '
+    }
     else => ' '
   }
 }
@@ -30,16 +35,21 @@ spec fn is_heading(line: [u8], field: Field) -> Bool {
   }
 }
 
-// Each row's number, counted from 1, stands to the left of its plots.
-spec fn label_of(at: Int) -> [u8] {
-  if at % 2 == 1 { signed_decimal(at / 2 + 1) } else { "" }
+// Each row's number on the whole map, counted from 1, stands to the left of its plots.
+spec fn label_of(field: Field, at: Int) -> [u8] {
+  if at % 2 == 1 { signed_decimal(field.row_number(at / 2)) } else { "" }
+}
+
+// The last row that's shown has the widest number.
+spec fn label_width(field: Field) -> Int {
+  signed_decimal(field.row_number(field.rows.size - 1)).size
 }
 
 spec fn is_drawn_line(line: [u8], field: Field, at: Int) -> Bool {
-  width = signed_decimal(field.rows.size).size
+  width = label_width(field)
   start = width + 2
   line.size >= start
-    and line[..start] == label_of(at).pad_start(width, ' ') + "  "
+    and line[..start] == label_of(field, at).pad_start(width, ' ') + "  "
     and if at == 0 {
       is_heading(line[start..], field)
     } else {
@@ -65,10 +75,10 @@ spec fn is_zone_line(line: [u8], field: Field, row: Int) -> Bool {
 // The zone map has the marked map's heading and margin, and no lines between its rows.
 spec fn is_zone_map_line(line: [u8], field: Field, at: Int) -> Bool {
   if at == 0 { return is_drawn_line(line, field, 0) }
-  width = signed_decimal(field.rows.size).size
+  width = label_width(field)
   start = width + 2
   line.size >= start
-    and line[..start] == label_of(2 * at - 1).pad_start(width, ' ') + "  "
+    and line[..start] == label_of(field, 2 * at - 1).pad_start(width, ' ') + "  "
     and is_zone_line(line[start..], field, at - 1)
 }
 
@@ -101,6 +111,7 @@ fn links_above(field: Field, row: Size) -> Text {
   require 0 < row < field.rows.size
   claim is_picture_line(result, field, 2 * row - 1)
 
+  if field.follows_gap(row) { return " ".repeat(2 * field.width - 1) }
   var line = ""
   for at, plot in field.rows[row] {
     invariant line.size == max(2 * at - 1, 0)
@@ -128,13 +139,14 @@ fn column_numbers(field: Field) -> Text {
 
 fn margin(field: Field, at: Size) -> Text {
   require at < 2 * field.rows.size
-  spec width = signed_decimal(field.rows.size).size
-  claim result == label_of(at).pad_start(width, ' ') + "  " and result.size == width + 2
+  spec width = label_width(field)
+  claim result == label_of(field, at).pad_start(width, ' ') + "  " and result.size == width + 2
 
-  number_width = "{field.rows.size}".size
+  last = field.number_at(field.rows.size - 1)
+  number_width = "{last}".size
   if at % 2 == 0 { return " ".repeat(number_width + 2) }
-  number = "{at / 2 + 1}".pad_start(number_width)
-  proof smaller_is_no_longer(at / 2 + 1, field.rows.size)
+  number = "{field.number_at(at / 2)}".pad_start(number_width)
+  proof smaller_is_no_longer(field.row_number(at / 2), last)
   prove number.size == number_width
   "{number}  "
 }
@@ -162,7 +174,7 @@ pub fn marked_map(field: Field) -> List<Text> {
 }
 
 pub proof fn zones_never_change_the_marked_map(field: Field, other: Field) {
-  require other.width == field.width, other.rows == field.rows
+  require other.width == field.width, other.rows == field.rows, other.skipped == field.skipped
   claim marked_map(other) == marked_map(field)
 }
 

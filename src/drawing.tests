@@ -1,5 +1,7 @@
 import ./field
 import ./model
+import ./row_list { RowList }
+import ./skipping
 
 test "stressed neighbors are linked, but not through an unobserved plot" {
   expect marked_map(field.parse("##?#\n#?.#\n.#.?")) == [
@@ -63,4 +65,20 @@ test "the zone map is numbered and spaced like the marked map, with nothing betw
 test "zones never change the marked map" (small: model.SmallField, drawn: model.SmallZones) {
   surveyed = small.field()
   expect marked_map(zones.add(surveyed, drawn.map_for(surveyed))) == marked_map(surveyed)
+}
+
+fn without(whole: Field, written: Str) -> Field {
+  skipping.drop_rows(whole, RowList.read(written) else panic("the test's list is valid"))
+}
+
+test "skipped rows aren't drawn, and nothing is linked across them" {
+  rest = without(zones.add(field.parse("##\n".repeat(11)), "AB\n".repeat(11)), "1,3-8,11")
+  expect marked_map(rest) == ["    1 2", " 2  #-#", "       ", " 9  #-#", "    | |", "10  #-#"]
+  expect zone_map(rest) == ["    1 2", " 2  A B", " 9  A B", "10  A B"]
+}
+
+test "the row numbers are padded to the widest that's shown" {
+  whole = field.parse("#\n".repeat(100))
+  expect marked_map(without(whole, "1-8,10-100")) == ["   1", "9  #"]
+  expect marked_map(without(whole, "2-99")) == ["     1", "  1  #", "      ", "100  #"]
 }

@@ -99,6 +99,7 @@ fn summary(field: Field, threshold: Threshold, along: Finding, across: Finding) 
 
   var heading: List<Text> = [plots_line(field), "Threshold: {threshold} for each direction"]
   if field.zones is not none { heading.push("Zones: {zone_key(field).size}") }
+  if field.skipped is some(skipped) { heading.push("Skipped rows: {skipped.list}") }
   heading + verdict_lines(along) + verdict_lines(across)
 }
 

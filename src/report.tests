@@ -1,5 +1,6 @@
-import ./field
+import ./field { Plot }
 import ./model
+import ./skipping
 
 fn report(map: Str, written: Str, with_counts: Bool = false) -> Text {
   threshold = Threshold.read(written) else panic("the test's threshold is valid")
@@ -171,4 +172,27 @@ test "a field with nothing observed may have no zones at all" {
   expect text.contains(
     "across rows\n\n   1 2\n1  ? ?\n\nExact odds, among all placements that keep"
   )
+}
+
+test "the same holds with rows skipped, and their plots aren't counted anywhere" (
+  small: model.SmallField,
+  drawn: model.SmallZones?,
+  skips: model.SmallSkips,
+) {
+  var whole = small.field()
+  if drawn is some(letters) { whole = zones.add(whole, letters.map_for(whole)) }
+  list = skips.list_for(whole) else return
+  threshold = Threshold.read("1/3") else panic("the test's threshold is valid")
+  text = of(skipping.drop_rows(whole, list), threshold, with_counts: true)
+  for direction in Direction.all {
+    check_direction(text, skips.blanked(whole), direction, (1, 3))
+  }
+
+  counts = Plot.all.map(kind => {
+    model.positions(whole, plot => plot == kind).count(((row, _)) => not skips.is_skipped[row])
+  })
+
+  plots = "{counts[0]} healthy, {counts[1]} stressed, {counts[2]} unobserved"
+  expect text.lines()[0].ends_with("    Plots: {plots}")
+  expect text.lines()[if drawn is none { 2 } else { 3 }].ends_with("    Skipped rows: {list}")
 }

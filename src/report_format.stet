@@ -86,11 +86,14 @@ pub spec fn lettered(field: Field) -> [Int] {
 }
 
 pub spec fn is_summary_of(lines: [Text], field: Field, threshold: Threshold) -> Bool {
-  start = if field.zones is none { 2 } else { 3 }
+  start = 2 + Int(field.zones is not none) + Int(field.skipped is not none)
   lines.size == start + 8
     and lines[0] == plots_line(field)
     and lines[1] == "Threshold: " + threshold.written.bytes + " for each direction"
     and (field.zones is none or lines[2] == "Zones: " + signed_decimal(lettered(field).size))
+    and (if field.skipped is some(skipped) {
+      lines[start - 1] == "Skipped rows: " + skipped.list.bytes
+    })
     and is_verdict_of(lines[start..start + 4], field, :along, threshold)
     and is_verdict_of(lines[start + 4..], field, :across, threshold)
 }
