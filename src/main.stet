@@ -6,6 +6,8 @@ import ./field { Field }
 import ./map_format { fits, is_well_formed, plots_on, zones_on }
 import ./report
 import ./report_format { is_report_of }
+import ./row_list { RowList }
+import ./skipping { can_skip, is_rest_of }
 import ./splits
 import ./threshold { Threshold }
 import ./zones
@@ -15,14 +17,19 @@ data Options {
   map: cli.FileOrDash,     // a line for each row: . healthy, # stressed, ? unobserved
   threshold: Threshold,    // declare clustering at this chance or less, such as 0.05 or 1/20
   zones: cli.FileOrDash?,  // a map of known zones, with a capital letter for each plot
+  skip_rows: RowList?,     // leave out these rows, such as 1,11-12
   counts: Bool,            // also list how many placements make each number of pairs
 }
 
 Options is cli.Cli {
-  map as "MAP", threshold as "-t --threshold CHANCE", zones as "--zones FILE"
+  map as "MAP",
+  threshold as "-t --threshold CHANCE",
+  zones as "--zones FILE",
+  skip_rows as "--skip-rows LIST"
 }
 
 const bad_map: u8 = 1
+const bad_option: u8 = 2
 const unreadable: u8 = 2
 const output_lost: u8 = 3
 
@@ -42,6 +49,7 @@ spec fn are_valid(map: [u8], zone_map: [u8]?) -> Bool {
 spec fn is_read_from(surveyed: Field, map: [u8], zone_map: [u8]?) -> Bool {
   map.utf8() is some(text)
     and surveyed.rows == plots_on(text.lines())
+    and surveyed.skipped is none
     and if zone_map is some(bytes) {
       bytes.utf8() is some(letters)
         and surveyed.zones is some(zoned)
@@ -55,19 +63,26 @@ spec fn is_too_much(surveyed: Field) -> Bool {
   surveyed.zones is not none and splits.number_of(surveyed.by_zone(:stressed)) > 20_000
 }
 
-// Prints the report on this map, or refuses it or its zones.
+// The field gets its report, unless it has zones that are too much to count.
+spec fn is_answer_for(field: Field, options: Options, exit_code: u8, printed: [u8]?) -> Bool {
+  if is_too_much(field) { return exit_code == bad_map and printed == "" }
+  exit_code == output_lost
+    or exit_code == 0
+      and printed is some(output)
+      and is_report_of(output, field, options.threshold, options.counts)
+}
+
+// Prints the report on this map, or refuses it, its zones or the rows to skip.
 fn answer(map: [u8], zone_map: [u8]?, options: Options) -> u8 {
   claim if are_valid(map, zone_map) {
-    any surveyed: Field {
-      is_read_from(surveyed, map, zone_map)
-        and if is_too_much(surveyed) {
-          result == bad_map and io.printed() == ""
-        } else {
-          result == output_lost
-            or result == 0
-              and io.printed() is some(output)
-              and is_report_of(output, surveyed, options.threshold, options.counts)
+    any whole: Field {
+      is_read_from(whole, map, zone_map) and match options.skip_rows {
+        none => is_answer_for(whole, options, result, io.printed())
+        some(list) if can_skip(list, whole.rows.size) => any rest: Field {
+          is_rest_of(rest, whole, list) and is_answer_for(rest, options, result, io.printed())
         }
+        else => result == bad_option and io.printed() == ""
+      }
     }
   } else {
     result == bad_map and io.printed() == ""
@@ -80,7 +95,16 @@ fn answer(map: [u8], zone_map: [u8]?, options: Options) -> u8 {
   if zone_map is some(bytes) {
     letters = bytes.utf8() else return report_error(bad_map, "zones: the map isn't UTF-8 text")
     surveyed = zones.add(surveyed, letters) catch e { return report_error(bad_map, e.message()) }
-    if zones.are_too_much(surveyed) { return report_error(bad_map, zones.too_much_message()) }
+  }
+
+  if options.skip_rows is some(list) {
+    surveyed = skipping.drop_rows(surveyed, list) catch e {
+      return report_error(bad_option, e.message())
+    }
+  }
+
+  if zone_map is not none and zones.are_too_much(surveyed) {
+    return report_error(bad_map, zones.too_much_message())
   }
 
   output = report.of(surveyed, options.threshold, with_counts: options.counts)

@@ -416,3 +416,214 @@ test "the last zone file is used, and an earlier one isn't read" with scenarios 
     expect run_command("-t 0.05 --zones - --zones zones -", input: small_map) == expected
   })
 }
+
+// ## Skipped rows
+
+test "the headlands are left out of the report" with scenarios {
+  with_tool(() => {
+    map = "######..\n#...#...\n........\n..#..?..\n......#.\n........\n"
+      + ".##.....\n........\n.....#..\n#.......\n.#####..\n..######\n"
+    write_file("map", map)
+    stdout = """
+          1 2 3 4 5 6 7 8    Plots: 63 healthy, 8 stressed, 1 unobserved
+       2  # . . . # . . .    Threshold: 0.05 for each direction
+                             Skipped rows: 1,11-12
+       3  . . . . . . . .
+                             Along rows: no clustering shown
+       4  . . # . . ? . .      Stressed pairs: 1
+                               Chance of 1 or more: just under 0.53
+       5  . . . . . . # .
+                             Across rows: no clustering shown
+       6  . . . . . . . .      Stressed pairs: 0
+                               Chance of 0 or more: 1
+       7  . #-# . . . . .
+
+       8  . . . . . . . .
+
+       9  . . . . . # . .
+
+      10  # . . . . . . .
+
+      # stressed   . healthy   ? unobserved   - pair along a row   | pair across rows
+
+      Exact odds, among all placements of the stressed plots on the observed ones:
+        Along rows, 1 or more pairs: 5,637,975,286 in 10,639,125,640
+        Across rows, 0 or more pairs: 10,639,125,640 in 10,639,125,640
+
+      """
+    expect run_command("-t 0.05 --skip-rows 1,11-12 map") == CommandResult { stdout }
+  })
+}
+
+test "the last list is used, and its items may overlap and come in any order" with scenarios {
+  with_tool(() => {
+    map = "# ? #\n# # #\n# # .\n# . .\n? . #\n"
+    stdout = """
+         1 2 3    Plots: 3 healthy, 3 stressed, 0 unobserved
+      3  #-# .    Threshold: 1/2 for each direction
+         |        Skipped rows: 5,1-2,2
+      4  # . .
+                  Along rows: no clustering shown
+                    Stressed pairs: 1
+                    Chance of 1 or more: 0.7
+
+                  Across rows: no clustering shown
+                    Stressed pairs: 1
+                    Chance of 1 or more: 0.6
+
+      # stressed   . healthy   ? unobserved   - pair along a row   | pair across rows
+
+      Exact odds, among all placements of the stressed plots on the observed ones:
+        Along rows, 1 or more pairs: 14 in 20
+        Across rows, 1 or more pairs: 12 in 20
+
+      Along rows:
+      Pairs  Placements
+          0           6
+          1          12  <- this field
+          2           2
+      Total          20
+
+      Across rows:
+      Pairs  Placements
+          0           8
+          1          12  <- this field
+      Total          20
+
+      """
+    earlier = each("9", "x")
+    expect run_command("-t 1/2 --counts --skip-rows {earlier} --skip-rows 5,1-2,2 -", input: map)
+      == CommandResult { stdout }
+  })
+}
+
+test "a letter that's only in skipped rows isn't a zone" with scenarios {
+  with_tool(() => {
+    map = "####\n##..\n.#.?\n...#\n#.##\n"
+    zone_map = "HHHH\nWWWW\nWWDD\nDDDD\nDDDD\n"
+    stdout = """
+         1 2 3 4    Plots: 7 healthy, 4 stressed, 1 unobserved
+      2  #-# . .    Threshold: 0.1 for each direction
+           |        Zones: 2
+      3  . # . ?    Skipped rows: 1,5
+
+      4  . . . #    Along rows: no clustering shown
+                      Stressed pairs: 1
+                      Chance of 1 or more: 0.73
+
+                    Across rows: no clustering shown
+                      Stressed pairs: 1
+                      Chance of 1 or more: 0.58
+
+      # stressed   . healthy   ? unobserved   - pair along a row   | pair across rows
+
+         1 2 3 4    Zone D: 4 healthy, 1 stressed, 1 unobserved
+      2  W W W W    Zone W: 3 healthy, 3 stressed, 0 unobserved
+      3  W W D D
+      4  D D D D
+
+      Exact odds, among all placements that keep each zone's number of stressed plots:
+        Along rows, 1 or more pairs: 73 in 100
+        Across rows, 1 or more pairs: 58 in 100
+
+      """
+    expect run_zoned("-t 0.1 --skip-rows 1,5", map, zone_map) == CommandResult { stdout }
+  })
+}
+
+test "the limit of 20,000 goes by the stressed plots that remain" with scenarios {
+  with_tool(() => {
+    map = "########\n########\n........\n........\n........\n"
+      + "........\n........\n........\n##......\n#.......\n"
+    zone_map = "ABCDEFGH\nIJKLMNOP\nZZZZZZZZ\nZZZZZZZZ\nZZZZZZZZ\n"
+      + "ZZZZZZZZ\nZZZZZZZZ\nZZZZZZZZ\nZZZZZZZZ\nZZZZZZZZ\n"
+    stdout = """
+         1 2 3 4 5 6 7 8    Plots: 14 healthy, 2 stressed, 0 unobserved
+      8  . . . . . . . .    Threshold: 0.05 for each direction
+                            Zones: 1
+      9  #-# . . . . . .    Skipped rows: 1-7,10
+
+                            Along rows: no clustering shown
+                              Stressed pairs: 1
+                              Chance of 1 or more: just under 0.1167
+
+                            Across rows: no clustering shown
+                              Stressed pairs: 0
+                              Chance of 0 or more: 1
+
+      # stressed   . healthy   ? unobserved   - pair along a row   | pair across rows
+
+         1 2 3 4 5 6 7 8    Zone Z: 14 healthy, 2 stressed, 0 unobserved
+      8  Z Z Z Z Z Z Z Z
+      9  Z Z Z Z Z Z Z Z
+
+      Exact odds, among all placements that keep each zone's number of stressed plots:
+        Along rows, 1 or more pairs: 14 in 120
+        Across rows, 0 or more pairs: 120 in 120
+
+      """
+    expect run_zoned("-t 0.05 --skip-rows 1-7,10", map, zone_map) == CommandResult { stdout }
+    expect run_zoned("-t 0.05 --skip-rows 3-7,10", map, zone_map).stderr
+      .contains("too much to count")
+    expect run_zoned("-t 0.05 --skip-rows 11", map, zone_map).exit_code == 2
+  })
+}
+
+test "a tramline isn't closed up to make a patch" with scenarios {
+  with_tool(() => {
+    report = run_command("-t 0.05 --skip-rows 2 -", input: "###...\n######\n###...\n").stdout
+    expect report.contains("\n1  #-#-# . . .    Threshold: 0.05 for each direction\n")
+    expect report.contains("\n                  Skipped rows: 2\n3  #-#-# . . .\n")
+    expect report.contains("Across rows: no clustering shown\n")
+    expect report.ends_with("Across rows, 0 or more pairs: 924 in 924\n")
+  })
+}
+
+test "a list that's empty or malformed is refused before the map is read" with scenarios {
+  with_tool(() => {
+    list = each("3-2", "", "0", "1,", "-1", "1-2-3", "x")
+    expect run_command("-t 0.05 --skip-rows={list} {each("map", "lost")}") == refusal(
+      2,
+      "--skip-rows must list rows from 1 up, or ranges from low to high, "
+        + "written like 1,11-12 (see --help)",
+    )
+  })
+}
+
+test "a row that the map doesn't have is refused, and so is a list that leaves none"
+    with scenarios {
+  with_tool(() => {
+    expect run_command("-t 0.05 --skip-rows 3-4 -", input: "\n##.\n.#.\n...\n")
+      == refusal(2, "--skip-rows names row 4, but the map has 3 rows")
+    expect run_command("-t 0.05 --skip-rows 1,2-3 -", input: "##.\n.#.\n...\n")
+      == refusal(2, "--skip-rows leaves no row of the map")
+  })
+}
+
+test "both files are checked whole, and ahead of the rows that the list names" with scenarios {
+  with_tool(() => {
+    options = "-t 0.05 --skip-rows {each("1", "4", "1-3", "1-99999999999999999999")}"
+    expect run_command("{options} -", input: "#x.\n.#.\n...\n") == refusal(
+      1,
+      "line 1: 'x' isn't a plot: write . for healthy, # for stressed or ? for unobserved",
+    )
+    expect run_zoned(options, small_map, "A?A\nAAA\nAAA") == refusal(
+      1,
+      "zones: line 1: the plot in column 2 was observed, so it needs a letter and not ?",
+    )
+    expect run_zoned(options, small_map, "AAA\nAAA") == refusal(
+      1,
+      "zones: the zone map is 2 rows by 3 columns, but the field is 3 rows by 3 columns",
+    )
+  })
+}
+
+test "maps that differ only in their skipped rows get the same report" with scenarios {
+  with_tool(() => {
+    options = "-t 0.05 --counts --skip-rows 3"
+    expected = run_zoned(options, "##.\n#?.\n...\n#..", "AAB\nAAB\nAAB\nAAB")
+    (row, letters) = each(("###", "AAB"), ("???", "???"), ("#?.", "XYZ"))
+    expect expected.exit_code == 0
+    expect run_zoned(options, "##.\n#?.\n{row}\n#..", "AAB\nAAB\n{letters}\nAAB") == expected
+  })
+}
