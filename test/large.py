@@ -38,8 +38,10 @@ def weighted_total(lines, stressed):
     return totals[stressed]
 
 
-def run(rows, threshold):
+def run(rows, threshold, skipped=()):
     command = [os.environ["PROGRAM"], "--threshold", threshold, "--counts", "-"]
+    if skipped:
+        command += ["--skip-rows", ",".join(f"{first}-{last}" for first, last in skipped)]
     return subprocess.check_output(command, input="\n".join(rows), text=True)
 
 
@@ -50,11 +52,16 @@ def scattered(height, stressed, unobserved):
     return ["".join(plots[at : at + 8]) for at in range(0, len(plots), 8)]
 
 
-def check(rows):
-    """Returns the exact chance in each direction."""
+def check(rows, skipped=()):
+    """Returns the exact chance in each direction. `skipped` has the ends of ranges of rows."""
+    report = run(rows, "0.05", skipped)
+
+    # A skipped row ends each column's stretch, as an unobserved one does.
+    rows = list(rows)
+    for first, last in skipped:
+        rows[first - 1 : last] = ["????????"] * (last - first + 1)
     stressed, healthy = ("".join(rows).count(mark) for mark in "#.")
     columns = ["".join(column) for column in zip(*rows)]
-    report = run(rows, "0.05")
 
     chances = {}
     total = comb(stressed + healthy, stressed)
@@ -83,6 +90,17 @@ check(scattered(height=150, stressed=150, unobserved=40))
 check(scattered(height=50, stressed=200, unobserved=0))
 check(scattered(height=50, stressed=380, unobserved=10))
 check(scattered(height=5000, stressed=10, unobserved=1000))
+
+headlands_and_tramlines = [(1, 4), (147, 150)] + [(row, row + 1) for row in range(12, 140, 12)]
+check(scattered(height=150, stressed=180, unobserved=40), headlands_and_tramlines)
+check(scattered(height=5000, stressed=20, unobserved=1000), [(n, n) for n in range(2, 5000, 2)])
+
+# Skipped rows cost no counting, however stressed they are and however many ranges name them.
+ends = scattered(height=50, stressed=100, unobserved=10)
+long = ends[:25] + ["####.###"] * 200_000 + ends[25:]
+overlapping = [(26 + n, 200_025 - n) for n in range(8000)]
+tables = run(long, "0.05", overlapping).split("Exact odds")[1]
+assert tables == run(ends[:25] + ["????????"] + ends[25:], "0.05").split("Exact odds")[1]
 
 # A patch has a tiny chance. A threshold of just that is met, and one a hair below it isn't.
 patch = ["........"] * 30 + [".####?#."] * 15 + ["...?...."] * 30
