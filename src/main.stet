@@ -97,6 +97,8 @@ fn answer(map: [u8], zone_map: [u8]?, options: Options) -> u8 {
     surveyed = zones.add(surveyed, letters) catch e { return report_error(bad_map, e.message()) }
   }
 
+  spec whole = surveyed
+  prove is_read_from(whole, map, zone_map)
   if options.skip_rows is some(list) {
     surveyed = skipping.drop_rows(surveyed, list) catch e {
       return report_error(bad_option, e.message())

@@ -14,7 +14,7 @@ spec fn pairs_with_left(field: Field, row: Int, column: Int) -> Bool {
   field.is_stressed(row, column) and field.is_stressed(row, column - 1)
 }
 
-spec fn pairs_with_above(field: Field, row: Int, column: Int) -> Bool {
+pub spec fn pairs_with_above(field: Field, row: Int, column: Int) -> Bool {
   field.is_stressed(row, column)
     and field.is_stressed(row - 1, column)
     and not field.has_gap_above(row)
@@ -201,7 +201,7 @@ pub proof fn placements_are_counted_as_on_the_grid(
   claim if other.zones == field.zones {
     by_zone(placed, zones_laid_out(field, direction), :stressed) == other.by_zone(:stressed)
   } by {
-    prove zone_lines(other, direction) == zone_lines(field, direction)
+    zones_ignore_the_plots(field, other, direction)
     zones_have_their_grid_plots(other, direction)
   }
 

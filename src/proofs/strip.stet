@@ -21,16 +21,32 @@ proof fn laying_out_keeps_totals(lines: [List<Plot>]) {
   }
 }
 
+proof fn breaking_keeps_counts(column: [Plot], field: Field, passes: fn(Plot) -> Bool) {
+  require not passes(:unobserved)
+  claim broken(column, field, :unobserved).count(passes) == column.count(passes)
+
+  if column.size > 0 {
+    breaking_keeps_counts(column[..column.size - 1], field, passes)
+  }
+}
+
 proof fn columns_count_the_same(field: Field, passes: fn(Plot) -> Bool) {
+  require not passes(:unobserved)
   claim lines_of(field, :across).sum(line => line.count(passes))
     == field.rows.sum(row => row.count(passes))
+
+  prove every at in 0..field.width {
+    lines_of(field, :across)[at].count(passes) == plots_down(field, at).count(passes)
+  } by {
+    breaking_keeps_counts(plots_down(field, at), field, passes)
+  }
 
   sum_by_rows_or_columns(
     field.rows,
     range_list(0, field.width),
     (row, at) => Int(passes(row.get(at) else :unobserved)),
     row => row.count(passes),
-    at => field.rows.map(row => row.get(at) else :unobserved).count(passes),
+    at => plots_down(field, at).count(passes),
   )
 }
 
@@ -54,6 +70,20 @@ proof fn pairs_by_index(line: [Plot], is_pair: fn(Int) -> Bool) {
   if line.size > 0 { pairs_by_index(line[..line.size - 1], is_pair) }
 }
 
+proof fn broken_pairs_by_index(column: [Plot], field: Field, is_pair: fn(Int) -> Bool) {
+  require every at in 1..column.size {
+    is_pair(at)
+      == (column[at - 1] == :stressed and column[at] == :stressed and not field.has_gap_above(at))
+  }
+
+  claim pairs_in(broken(column, field, :unobserved)) == range_list(1, column.size).count(is_pair)
+  claim ends_stressed(broken(column, field, :unobserved)) == ends_stressed(column)
+
+  if column.size > 0 {
+    broken_pairs_by_index(column[..column.size - 1], field, is_pair)
+  }
+}
+
 proof fn lines_have_the_grid_pairs(field: Field, direction: Direction) {
   claim lines_of(field, direction).sum(line => pairs_in(line)) == grid_pairs(field, direction)
 
@@ -64,7 +94,7 @@ proof fn lines_have_the_grid_pairs(field: Field, direction: Direction) {
     }
   } else {
     prove every at in 0..field.width { pairs_in(lines[at]) == column_pairs(field, at) } by {
-      pairs_by_index(lines[at], row => pairs_with_above(field, row, at))
+      broken_pairs_by_index(plots_down(field, at), field, row => pairs_with_above(field, row, at))
     }
   }
 }
@@ -73,10 +103,56 @@ spec fn have_same_gaps(first: [List<Plot>], second: [List<Plot>]) -> Bool {
   first.size == second.size and every at in 0..first.size { has_same_gaps(first[at], second[at]) }
 }
 
+proof fn breaking_keeps_places(first: [Plot], second: [Plot], field: Field, other: Field) {
+  spec placed = broken(first, other, :unobserved)
+  spec surveyed = broken(second, field, :unobserved)
+
+  require has_same_gaps(first, second), is_placement_on(other, field)
+
+  claim has_same_gaps(placed, surveyed)
+  claim if placed == surveyed { first == second }
+
+  if first.size > 0 {
+    breaking_keeps_places(first[..first.size - 1], second[..second.size - 1], field, other)
+  }
+}
+
+proof fn breaks_ignore_the_plots(column: [Int], field: Field, other: Field) {
+  require other.rows.size == field.rows.size, other.skipped == field.skipped
+  claim broken(column, other, no_zone) == broken(column, field, no_zone)
+
+  if column.size > 0 {
+    breaks_ignore_the_plots(column[..column.size - 1], field, other)
+  }
+}
+
+proof fn zones_ignore_the_plots(field: Field, other: Field, direction: Direction) {
+  require is_placement_on(other, field), other.zones == field.zones
+  claim zone_lines(other, direction) == zone_lines(field, direction)
+
+  prove every at in 0..field.width {
+    zone_lines(other, :across)[at] == zone_lines(field, :across)[at]
+  } by {
+    prove zones_down(other, at) == zones_down(field, at)
+    breaks_ignore_the_plots(zones_down(field, at), field, other)
+  }
+}
+
 proof fn lines_keep_their_gaps(field: Field, other: Field, direction: Direction) {
   require is_placement_on(other, field)
   claim have_same_gaps(lines_of(other, direction), lines_of(field, direction))
   claim if lines_of(other, direction) == lines_of(field, direction) { other.rows == field.rows }
+
+  if direction == :across {
+    placed = lines_of(other, direction)
+    surveyed = lines_of(field, direction)
+    prove every at in 0..field.width {
+      has_same_gaps(placed[at], surveyed[at])
+        and if placed[at] == surveyed[at] { plots_down(other, at) == plots_down(field, at) }
+    } by {
+      breaking_keeps_places(plots_down(other, at), plots_down(field, at), field, other)
+    }
+  }
 }
 
 proof fn laying_out_keeps_places(first: [List<Plot>], second: [List<Plot>]) {
@@ -136,6 +212,41 @@ proof fn in_zone_by_index(
   }
 }
 
+proof fn breaking_keeps_zones(
+  column: [Plot],
+  zones: [Int],
+  field: Field,
+  zone: Int,
+  kind: Plot,
+  is_one: fn(Int) -> Bool,
+) {
+  require kind != :unobserved, zones.size == column.size
+  require every at in 0..column.size { is_one(at) == (column[at] == kind and zones[at] == zone) }
+  claim broken(zones, field, no_zone).size == broken(column, field, :unobserved).size
+  claim in_zone(broken(column, field, :unobserved), broken(zones, field, no_zone), zone, kind)
+    == range_list(0, column.size).count(is_one)
+
+  if column.size > 0 {
+    last = column.size - 1
+    plots = broken(column[..last], field, :unobserved)
+    zoned = broken(zones[..last], field, no_zone)
+    breaking_keeps_zones(column[..last], zones[..last], field, zone, kind, is_one)
+    if field.has_gap_above(last) {
+      zones_add_up(plots, [:unobserved], zoned, [no_zone], zone, kind)
+      zones_add_up(
+        plots + [:unobserved],
+        [column[last]],
+        zoned + [no_zone],
+        [zones[last]],
+        zone,
+        kind,
+      )
+    } else {
+      zones_add_up(plots, [column[last]], zoned, [zones[last]], zone, kind)
+    }
+  }
+}
+
 proof fn laying_out_keeps_zones(
   lines: [List<Plot>],
   zones: [List<Int>],
@@ -186,9 +297,17 @@ proof fn zone_has_its_grid_plots(field: Field, direction: Direction, zone: Int, 
     laying_out_keeps_zones(lines, zones, zone, kind, row => field.number_in_row(row, zone, kind))
   } else {
     prove every at in 0..lines.size {
-      in_zone(lines[at], zones[at], zone, kind) == number_in_column(field, at, zone, kind)
+      zones[at].size == lines[at].size
+        and in_zone(lines[at], zones[at], zone, kind) == number_in_column(field, at, zone, kind)
     } by {
-      in_zone_by_index(lines[at], zones[at], zone, kind, row => field.has_at(row, at, zone, kind))
+      breaking_keeps_zones(
+        plots_down(field, at),
+        zones_down(field, at),
+        field,
+        zone,
+        kind,
+        row => field.has_at(row, at, zone, kind),
+      )
     }
 
     laying_out_keeps_zones(lines, zones, zone, kind, at => number_in_column(field, at, zone, kind))
@@ -231,7 +350,20 @@ pub proof fn has_the_grid_plots(field: Field, direction: Direction) {
   laying_out_keeps_totals(lines_of(field, direction))
   columns_have_the_same_plots(field)
   zones_have_their_grid_plots(field, direction)
+  prove every at in 0..field.width {
+    every zone in zone_lines(field, :across)[at] { 0 <= zone < zone_count }
+  } by {
+    breaks_are_zones(zones_down(field, at), field)
+  }
+
   gaps_are_zones(zone_lines(field, direction))
+}
+
+proof fn breaks_are_zones(column: [Int], field: Field) {
+  require every zone in column { 0 <= zone < zone_count }
+  claim every zone in broken(column, field, no_zone) { 0 <= zone < zone_count }
+
+  if column.size > 0 { breaks_are_zones(column[..column.size - 1], field) }
 }
 
 proof fn gaps_are_zones(lines: [List<Int>]) {
