@@ -103,7 +103,6 @@ pub fn RowList.others(self, height: Size) -> List<Size> {
   // Each span is noted only at its first row, so that many long ones cost no more than short ones.
   var last_from = List.filled(height + 1, Size(0))
   for done, span in @spans {
-    invariant last_from.size == height + 1
     invariant every earlier in @spans[..done] {
       earlier.last.value() <= height and earlier.last.value() <= last_from[earlier.first.value()]
     }
@@ -121,6 +120,7 @@ pub fn RowList.others(self, height: Size) -> List<Size> {
 
   var others = List<Size>(), named_up_to = 0
   for row in 1..height + 1 {
+    // A row is named just when some span that starts at or above it reaches it.
     invariant others == range_list(1, row).filter(above => not @names(above))
     invariant every start in 0..row { last_from[start] <= named_up_to }
     invariant any start in 0..row { last_from[start] == named_up_to }

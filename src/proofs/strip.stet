@@ -179,21 +179,6 @@ proof fn zones_add_up(
 
   if second.size > 0 {
     zones_add_up(first, second[..second.size - 1], zones, more, zone, kind)
-  } else {
-    in_zone_by_index(
-      first,
-      zones,
-      zone,
-      kind,
-      at => first.get(at) == kind and zones.get(at) == zone,
-    )
-    in_zone_by_index(
-      first,
-      zones + more,
-      zone,
-      kind,
-      at => first.get(at) == kind and zones.get(at) == zone,
-    )
   }
 }
 
