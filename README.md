@@ -32,7 +32,7 @@ Exact odds, among all placements of the stressed plots on the observed ones:
 - **The spacing** has to be even, or the map is refused. Divide all its plots in the same way: by nothing, by one space, or by one tab, as in a spreadsheet's export. Begin every row with the same number of spaces. Write `?` for a gap, and don't leave a blank or an empty cell. `# #` is always two neighbors, so a blank that leaves a map evenly spaced can't be noticed.
 - **The threshold** is a decimal or a fraction between 0 and 1, such as `0.05` or `1/60`. It has no default. Each direction is held to it separately, so halve it for one limit on both.
 - **`--counts`** also lists how many placements make each number of pairs.
-- **The exit code** is 0 for a report, whatever its verdicts, 1 for a malformed map or refused zones, 2 for a bad option or an unreadable file, and 3 if the report couldn't be written. If its reader closes the pipe early, as `head` does, it ends quietly with 141.
+- **The exit code** is 0 for a report, whatever its verdicts, 1 for a malformed map or refused zones, 2 for a bad option, rows that can't be skipped or an unreadable file, and 3 if the report couldn't be written. If its reader closes the pipe early, as `head` does, it ends quietly with 141.
 
 "No clustering shown" means that chance could explain the map, and not that the plots are known to be scattered.
 
@@ -101,9 +101,42 @@ Exact odds, among all placements that keep each zone's number of stressed plots:
 
 The time grows with that product, with the field's length and with its stressed plots. On four cores, 8 × 40 plots with four zones of ten stressed take 2 to 5 seconds in bands or strips, and 3 to 11 seconds and 70 MB if the zones are mixed all over the field. Those mixed zones take 20 to 30 seconds on 8 × 200. Near the limit, 8 × 100 with two zones of 140 take 40 seconds and 900 MB.
 
+## Skipping rows
+
+Wheels stress the headlands, and any row that a tramline runs through, so those rows say nothing about patches. `--skip-rows LIST` leaves them out, and reports on the field that remains.
+
+**Choose the rows before the survey, and never by how they look on the map.** Skipping a row because of its plots can make a patch or hide one, and the odds then mean nothing.
+
+```
+$ ./patches --threshold 0.05 --skip-rows 1,4 examples/survey.txt
+   1 2 3 4 5 6 7 8    Plots: 21 healthy, 9 stressed, 2 unobserved
+2  . #-#-#-# . . .    Threshold: 0.05 for each direction
+                      Skipped rows: 1,4
+3  . . . . . . ? .
+                      Along rows: no clustering shown
+5  # . . . . . # .      Stressed pairs: 4
+                        Chance of 4 or more: just under 0.08345
+6  . . #-# ? # . .
+                      Across rows: no clustering shown
+                        Stressed pairs: 0
+                        Chance of 0 or more: 1
+
+# stressed   . healthy   ? unobserved   - pair along a row   | pair across rows
+
+Exact odds, among all placements of the stressed plots on the observed ones:
+  Along rows, 4 or more pairs: 1,193,791 in 14,307,150
+  Across rows, 0 or more pairs: 14,307,150 in 14,307,150
+```
+
+- **The list** has row numbers or ranges, divided by commas, with no spaces, such as `1,11-12`. Rows count from 1, as on the marked map, and a range includes both ends. Items may come in any order, and may overlap.
+- **Skipped plots** aren't drawn, or counted anywhere, even as unobserved. The other rows keep their numbers.
+- **The rows on either side of a skipped one aren't neighbors.** Above, no plot of row 3 can pair with one of row 5.
+- **Both files still cover the whole field,** and are checked whole. The same rows are then dropped from the zone map. A letter that's only in skipped rows isn't a zone, and the limit of 20,000 goes by the stressed plots that remain.
+- **It's refused,** with exit code 2, if the list is empty or malformed, has a 0 or a backward range, names a row that the map doesn't have, or leaves no row.
+
 ## What's proved
 
-These hold for every map, zone map and threshold, whenever the run finishes. The proofs go from the maps' bytes and the threshold's text to the bytes that are printed.
+These hold for every map, zone map, threshold and list of rows, whenever the run finishes. The proofs go from the maps' bytes and the text of the threshold and the list to the bytes that are printed. With `--skip-rows`, the field in the odds and the report is the one that remains.
 
 **Reading** (src/threshold.stet, and src/field.stet, src/spacing.stet and src/zones.stet in the terms of src/map_format.stet)
 - The threshold is exactly the number that was written. Every decimal or fraction between 0 and 1 that's written like `0.05`, `.05` or `1/20` is accepted, and nothing else.
@@ -112,8 +145,14 @@ These hold for every map, zone map and threshold, whenever the run finishes. The
 - The rows of an accepted map line up as they were typed: if two rows have no tabs, neither has a blank before or between its plots where the other has a plot.
 - A zone map fits just when it's well formed in the same way, with capital letters and `?` for its marks, has the field's rows and columns, and has a letter for each observed plot. Each plot then has the zone that was written for it. Otherwise it's refused, and it really has the fault that was found: on that line, or with those two sizes.
 
+**Skipping rows** (src/row_list.stet and src/skipping.stet)
+- A list is accepted just when it's numbers or ranges divided by commas, with no 0 and no backward range. It can be used on a map just when the map has each row that it names, and at least one more.
+- The field that remains has just the rows that the list doesn't name, in order, each with its own number, plots and zones.
+- Two maps, with their zones, that differ only in their skipped rows leave the very same field, and the same report is made of it.
+- Two plots that remain are a pair across rows just when they were one on the whole map. So skipping never makes a pair.
+
 **The odds** (src/odds.stet and src/strip.stet, in the terms of src/placements.stet)
-- The pairs found are the stressed plots that are side by side in a row, or one above the other in a column. Nothing links through an unobserved plot or around an edge.
+- The pairs found are the stressed plots that are side by side in a row, or one above the other in a column. Nothing links through an unobserved plot, across a skipped row or around an edge.
 - Each count, and the tail, is what you'd get by listing every placement on the observed plots, and keeping those that have each zone's number of stressed plots. That list has each placement once, and never makes an unobserved plot healthy or stressed.
 - Each placement on the grid is counted once, with the pairs that it makes on the grid, if it keeps each zone's number on the grid. No other is counted.
 - The counts total exactly the number of ways to choose the stressed plots from the observed ones. With zones, that's the product of each zone's ways.
@@ -122,18 +161,18 @@ These hold for every map, zone map and threshold, whenever the run finishes. The
 - It's never declared in a direction that has no pairs. If the stressed plots are placed at random, within their zones if there are any, the chance of a false alarm in one direction is at most the threshold.
 
 **The report** (src/report.stet in the terms of src/report_format.stet, src/chance.stet and src/drawing.stet)
-- Each verdict, number of pairs, chance, line of exact odds and table belongs to the direction that it's printed under. The numbers of plots are the field's, and the threshold is shown as it was written.
+- Each verdict, number of pairs, chance, line of exact odds and table belongs to the direction that it's printed under. The numbers of plots are the field's, and the threshold and any skipped rows are shown as they were written.
 - A table has every number of pairs from 0 to the most that a placement makes, with the field's own row marked.
 - A short chance without "just under" is exact. With those words it's above the exact chance, by less than a thousandth of it.
 - The marked map has each plot in its place, under its column's number and beside its row's, and a link between two plots just when they're stressed neighbors.
 - The zone map is drawn with each plot's letter in its place. Beside it, each letter that it has gets one line, in alphabetical order, with that zone's numbers of plots, and `Zones:` counts those letters.
 
 **The command** (src/main.stet)
-- Once the files have been read, if the map is well formed and any zones fit it and are within the limit of 20,000, the command prints that report and exits with 0, unless writing fails. Otherwise it prints nothing to standard output and exits with 1.
+- Once the files have been read, if the map is well formed, any zones fit it, any list of rows can be used on it, and what remains of any zones is within the limit of 20,000, the command prints that report and exits with 0, unless writing fails. Otherwise it prints nothing to standard output. It then exits with 2 if the map is well formed and any zones fit it, but the list can't be used, and otherwise with 1.
 
 ## What's only tested
 
-- Splitting the command line into options and reading the files or standard input, which Stet's libraries do, and the exit code 2 when either fails or `-` is given for both files.
+- Splitting the command line into options and reading the files or standard input, which Stet's libraries do, and the exit code 2 when either fails, as for a malformed list of rows, or `-` is given for both files.
 - The exit code when writing fails. The command is proved to return 3, but a closed pipe ends the run first, with 141.
 - The wording of the error messages, including how a fault's line and numbers are written into them, and that the map's fault is reported ahead of the zone map's.
 - The legend's words, and that the tables' columns line up.
@@ -141,4 +180,4 @@ These hold for every map, zone map and threshold, whenever the run finishes. The
 - That 40 rows with four zones of ten take under a minute.
 - That a run finishes and doesn't crash. Indexes, overflow and the helpers' `require` lines are checked at run time where the compiler can't prove them, so a slip there would stop the run, and not give a wrong number.
 
-The proofs rely on what Stet's libraries claim, as of big numbers and of splitting text into lines. In case a claim itself is wrong, the tests compare the odds and the printed report with trying every placement on small fields, and with a second method on large ones, both with zones and without, and compare the map's reader with a second one on short texts. They also check that the plots of a spreadsheet or a typed map keep their places, whichever are left blank, and that a field reads the same however it's evenly divided and indented.
+The proofs rely on what Stet's libraries claim, as of big numbers and of splitting text into lines. In case a claim itself is wrong, the tests compare the odds and the printed report with trying every placement on small fields, and with a second method on large ones, with zones and without, and with rows skipped, and compare the map's reader with a second one on short texts. They also check that the plots of a spreadsheet or a typed map keep their places, whichever are left blank, and that a field reads the same however it's evenly divided and indented.
