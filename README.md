@@ -148,7 +148,7 @@ These hold for every map, zone map, threshold and list of rows, whenever the run
 **Skipping rows** (src/row_list.stet and src/skipping.stet)
 - A list is accepted just when it's numbers or ranges divided by commas, with no 0 and no backward range. It can be used on a map just when the map has each row that it names, and at least one more.
 - The field that remains has just the rows that the list doesn't name, in order, each with its own number, plots and zones.
-- Two maps, with their zones, that differ only in their skipped rows leave the very same field, and the same report is made of it.
+- If two accepted maps, with their zones, differ only in their skipped rows, the same field remains, and it gets the same report.
 - Two plots that remain are a pair across rows just when they were one on the whole map. So skipping never makes a pair.
 
 **The odds** (src/odds.stet and src/strip.stet, in the terms of src/placements.stet)
@@ -158,7 +158,8 @@ These hold for every map, zone map, threshold and list of rows, whenever the run
 - The counts total exactly the number of ways to choose the stressed plots from the observed ones. With zones, that's the product of each zone's ways.
 - Zones never change the pairs found or the marked map. A single zone rules out no placement, so it gives the same odds as none.
 - Clustering is declared when the exact tail chance is at or below the threshold, and only then.
-- It's never declared in a direction that has no pairs. If the stressed plots are placed at random, within their zones if there are any, the chance of a false alarm in one direction is at most the threshold.
+- It's never declared in a direction that has no pairs.
+- If the stressed plots are placed at random, within their zones if there are any, the chance of a false alarm is at most the threshold. That's for each direction by itself, and for a threshold, zones and skipped rows that were chosen before the survey.
 
 **The report** (src/report.stet in the terms of src/report_format.stet, src/chance.stet and src/drawing.stet)
 - Each verdict, number of pairs, chance, line of exact odds and table belongs to the direction that it's printed under. The numbers of plots are the field's, and the threshold and any skipped rows are shown as they were written.
@@ -168,13 +169,15 @@ These hold for every map, zone map, threshold and list of rows, whenever the run
 - The zone map is drawn with each plot's letter in its place. Beside it, each letter that it has gets one line, in alphabetical order, with that zone's numbers of plots, and `Zones:` counts those letters.
 
 **The command** (src/main.stet)
-- Once the files have been read, if the map is well formed, any zones fit it, any list of rows can be used on it, and what remains of any zones is within the limit of 20,000, the command prints that report and exits with 0, unless writing fails. Otherwise it prints nothing to standard output. It then exits with 2 if the map is well formed and any zones fit it, but the list can't be used, and otherwise with 1.
+- Once the files have been read, the command refuses just these: a malformed map, a zone map that doesn't fit, a list of rows that can't be used on the map, and zones that are over the limit of 20,000 in the rows that remain.
+- A refusal prints nothing to standard output.
+- Otherwise it prints the report and exits with 0, unless writing fails.
 
 ## What's only tested
 
-- Splitting the command line into options and reading the files or standard input, which Stet's libraries do, and the exit code 2 when either fails, as for a malformed list of rows, or `-` is given for both files.
-- The exit code when writing fails. The command is proved to return 3, but a closed pipe ends the run first, with 141.
-- The wording of the error messages, including how a fault's line and numbers are written into them, and that the map's fault is reported ahead of the zone map's.
+- Splitting the command line into options, and reading the files or standard input, which Stet's libraries do. The same goes for stopping when either fails, as for a malformed list of rows, or when `-` is given for both files.
+- That a refusal or a failed write exits with the code that's given above, and never with 0. The proofs tell a bad map, a list that can't be used and a failed write apart, but don't fix their numbers.
+- The error messages. A fault that's found in a map is proved to be real, but not that the message tells of it, gives its line and numbers, or puts the map's fault ahead of the zone map's.
 - The legend's words, and that the tables' columns line up.
 - That a short chance is the least four-digit number that isn't below the exact one, has no trailing zeros, and has an exponent only below 0.000001.
 - That 40 rows with four zones of ten take under a minute.
