@@ -627,3 +627,86 @@ test "maps that differ only in their skipped rows get the same report" with scen
     expect run_zoned(options, "##.\n#?.\n{row}\n#..", "AAB\nAAB\n{letters}\nAAB") == expected
   })
 }
+
+// ## An empty first row
+
+fn empty_row(line: Int) -> Text {
+  "line {line}: an empty row above the map: remove it, or write ? for each of its plots"
+}
+
+const below_headland = "#\t#\t#\t#\n.\t.\t.\t.\n.\t.\t.\t.\n.\t.\t.\t.\n"
+
+test "a spreadsheet's empty first row is refused, whether or not rows are skipped" with scenarios {
+  with_tool(() => {
+    write_file("map", "\t\t\t\n{below_headland}")
+    expect run_command("-t 0.05 {each("--skip-rows 1 map", "map")}") == refusal(1, empty_row(1))
+  })
+}
+
+test "a headland that's written with ? is skipped, and the patch below it is found" with scenarios {
+  with_tool(() => {
+    write_file("map", "?\t?\t?\t?\n{below_headland}")
+    stdout = """
+         1 2 3 4    Plots: 12 healthy, 4 stressed, 0 unobserved
+      2  #-#-#-#    Threshold: 0.05 for each direction
+                    Skipped rows: 1
+      3  . . . .
+                    Along rows: CLUSTERED
+      4  . . . .      Stressed pairs: 3
+                      Chance of 3 or more: just under 0.002198
+      5  . . . .
+                    Across rows: no clustering shown
+                      Stressed pairs: 0
+                      Chance of 0 or more: 1
+
+      # stressed   . healthy   ? unobserved   - pair along a row   | pair across rows
+
+      Exact odds, among all placements of the stressed plots on the observed ones:
+        Along rows, 3 or more pairs: 4 in 1,820
+        Across rows, 0 or more pairs: 1,820 in 1,820
+
+      """
+    expect run_command("-t 0.05 --skip-rows 1 map") == CommandResult { stdout }
+  })
+}
+
+test "the first line with a tab above the map is the one that's named" with scenarios {
+  with_tool(() => {
+    write_file("map", "\u{feff}\r\n \t \r\n\t\r\n#\t#\r\n.\t.\r\n")
+    expect run_command("-t 0.05 map") == refusal(1, empty_row(2))
+  })
+}
+
+test "a zone map's empty first row is refused too" with scenarios {
+  with_tool(() => {
+    expect run_zoned("-t 0.05", "##.\n#..\n", "\t\t\nA\tA\tA\nB\tB\tB\n")
+      == refusal(1, "zones: {empty_row(1)}")
+  })
+}
+
+test "blank lines are ignored above the map if they have no tab, and below it" with scenarios {
+  with_tool(() => {
+    write_file("map", "\n  \n#\t#\t#\n#\t#\t.\n.\t.\t.\n.\t?\t.\n\t\t\n\t\t\n")
+    stdout = """
+         1 2 3    Plots: 6 healthy, 2 stressed, 1 unobserved
+      2  #-# .    Threshold: 0.05 for each direction
+                  Skipped rows: 1
+      3  . . .
+                  Along rows: no clustering shown
+      4  . ? .      Stressed pairs: 1
+                    Chance of 1 or more: just under 0.1429
+
+                  Across rows: no clustering shown
+                    Stressed pairs: 0
+                    Chance of 0 or more: 1
+
+      # stressed   . healthy   ? unobserved   - pair along a row   | pair across rows
+
+      Exact odds, among all placements of the stressed plots on the observed ones:
+        Along rows, 1 or more pairs: 4 in 28
+        Across rows, 0 or more pairs: 28 in 28
+
+      """
+    expect run_command("-t 0.05 --skip-rows 1 map") == CommandResult { stdout }
+  })
+}
