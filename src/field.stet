@@ -1,7 +1,7 @@
 // A surveyed field, and the map that the analyst writes it as.
 import ./map_format {
   ends_empty_cell, has_empty_cell, has_only_marks, has_stray, is_allowed, is_cell_blank_before,
-  is_true_of, is_well_formed, marks_of, marks_on, plot_of, plots_on, rows_on,
+  is_row, is_true_of, is_well_formed, marks_of, marks_on, plot_of, plots_on, rows_on, sheet_rows_in,
 }
 import ./spacing
 
@@ -241,6 +241,15 @@ pub fn parse_grid(map: Str, kind: MapKind) -> Grid {
     result.start + result.rows.size <= map.lines().size and every at, row in result.rows {
       row == marks_on(map.lines()[result.start + at])
         and rows_on(map.lines()[..result.start + at]).size == at
+    }
+  }
+
+  // Each row has the number that it had in the spreadsheet, so that the right ones are skipped.
+  claim if succeeds {
+    every at, line in map.lines() {
+      if is_row(line) {
+        result.rows.get(sheet_rows_in(map.lines()[..at])) is some(row) and row == marks_on(line)
+      }
     }
   }
 

@@ -129,11 +129,10 @@ fn exported(sheet: [List<Plot?>], padding: Str) -> Text {
   lines.join("\n")
 }
 
-// Returns the row, column and kind of each plot, with rows counted from the first that has one.
+// Returns the row, column and kind of each plot.
 fn places(sheet: [List<Plot?>]) -> List<(Int, Int, Plot)> {
-  top = sheet.find_where(row => row.any(cell => cell is not none)) else return []
   var found = List<(Int, Int, Plot)>()
-  for row, cells in sheet[top..] {
+  for row, cells in sheet {
     for column, cell in cells {
       if cell is some(plot) { found.push((row, column, plot)) }
     }
@@ -142,7 +141,7 @@ fn places(sheet: [List<Plot?>]) -> List<(Int, Int, Plot)> {
   found
 }
 
-// The plots fill a rectangle that starts in the first column, so there's no reason to refuse them.
+// The plots fill a rectangle that starts in the first cell, so there's no reason to refuse them.
 fn is_block(plots: [(Int, Int, Plot)]) -> Bool {
   (last_row, last_column, _) = plots.last() else return false
   plots.size == (last_row + 1) * (last_column + 1) and plots.all(plot => plot.1 <= last_column)
@@ -191,10 +190,11 @@ test "a typed map's plots keep their neighbors, whichever plots are left blank" 
     sheet = sheet_of(choice)
     map = typed(sheet, divider)
 
-    // Columns that are blank all down the left side are only an indent.
+    // Blank rows at the top have no tab, so like blank columns at the left, they're only a margin.
     plots = places(sheet)
+    top = plots[0].0
     left = plots.map(plot => plot.1).min() else panic("the sheet has a plot")
-    written = plots.map(((row, column, plot)) => (row, column - left, plot))
+    written = plots.map(((row, column, plot)) => (row - top, column - left, plot))
     surveyed = parse(map) catch _ {
       expect (map, is_block(written)) == (map, false)
       continue

@@ -37,6 +37,11 @@ pub spec fn plots_on(lines: [Str]) -> [List<Plot>] {
   rows_on(lines).map(row => row.map(mark => plot_of(mark)))
 }
 
+// How many of these lines are rows of a spreadsheet, where even an empty row has its tabs.
+pub spec fn sheet_rows_in(lines: [Str]) -> Int {
+  lines.count(line => is_row(line) or line.bytes.has('\t'))
+}
+
 // The rows are of one width, and every line between two rows is a row.
 pub spec fn is_one_block(lines: [Str]) -> Bool {
   every first in 0..lines.size, last in first..lines.size {
