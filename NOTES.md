@@ -17,7 +17,9 @@
 11. A zone map that doesn't fit the field is refused, and never guessed at.
 12. Two accepted maps that differ only in their skipped rows get the same report.
 13. Skipping rows never makes plots neighbors. Nothing pairs across a skipped row, on the marked map or in any placement that's counted.
-14. Without `--skip-rows`, every report and its speed are what they were before there was that option.
+14. Without `--skip-rows`, every accepted map's report and its speed are what they were before there was that option.
+15. An empty row that's written with tabs never shifts the numbers of the rows below it. Such a map or zone map is refused, on a line that's really at fault.
+16. Refusing such rows changes no other map's report.
 
 With `--skip-rows`, the rules about plots, placements and zones' numbers are about the rows that remain. The rules about refusing a map or a zone map are about the whole file.
 
@@ -27,7 +29,8 @@ With `--skip-rows`, the rules about plots, placements and zones' numbers are abo
 - If `--threshold`, `--zones` or `--skip-rows` is given twice, the last one is used, and the earlier one isn't checked.
 - A field's length has no limit. The times in README.md are good enough.
 - Only plots that share a side are neighbors. Diagonal ones aren't.
-- Blank lines before and after the map are ignored. One between rows is refused, since it might mean a gap in the field.
+- Blank lines after the map are ignored, with tabs or without, and so are those above it that have no tab. One between rows is refused, since it might mean a gap in the field.
+- A refusal for a tab above the first row names the first line that has one. It has the words "empty row", and says to remove it or write `?` for each of its plots. Only a stray character in the first row is named ahead of it. A file that's all blank is refused for having no plots, even if it has tabs.
 - A tab ends a cell. Empty cells after a row's last plot are ignored. One before a plot is refused, since it might mean an unobserved plot, so a map can't be indented with tabs.
 - Spaces beside a tab that divides two plots are ignored, and so are spaces and tabs after a row's last plot. Spaces before a row's first plot are its indent, even in a map that's divided by tabs or has one column.
 - A refusal for spacing names the first line that differs from the first row, or is uneven in itself. It has the word "spacing", and says to write `?` for a gap. Any other fault, such as an empty cell, is named ahead of it.

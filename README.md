@@ -30,6 +30,7 @@ Exact odds, among all placements of the stressed plots on the observed ones:
 
 - **The map** has a line for each row, with up to eight plots: `.` is healthy, `#` stressed and `?` unobserved. A byte order mark at the start is ignored. Give `-` as the file to read standard input.
 - **The spacing** has to be even, or the map is refused. Divide all its plots in the same way: by nothing, by one space, or by one tab, as in a spreadsheet's export. Begin every row with the same number of spaces. Write `?` for a gap, and don't leave a blank or an empty cell. `# #` is always two neighbors, so a blank that leaves a map evenly spaced can't be noticed.
+- **An empty first row** of a spreadsheet is refused, since dropping it would renumber the rows below: no line above the first row may have a tab. Lines there that are empty or have only spaces are ignored, and so are all blank lines after the last row. An empty row that leaves no tab can't be noticed, so write `?` for each plot of a headland that wasn't surveyed.
 - **The threshold** is a decimal or a fraction between 0 and 1, such as `0.05` or `1/60`. It has no default. Each direction is held to it separately, so halve it for one limit on both.
 - **`--counts`** also lists how many placements make each number of pairs.
 - **The exit code** is 0 for a report, whatever its verdicts, 1 for a malformed map or refused zones, 2 for a bad option, rows that can't be skipped or an unreadable file, and 3 if the report couldn't be written. If its reader closes the pipe early, as `head` does, it ends quietly with 141.
@@ -140,8 +141,9 @@ These hold for every map, zone map, threshold and list of rows, whenever the run
 
 **Reading** (src/threshold.stet, and src/field.stet, src/spacing.stet and src/zones.stet in the terms of src/map_format.stet)
 - The threshold is exactly the number that was written. Every decimal or fraction between 0 and 1 that's written like `0.05`, `.05` or `1/20` is accepted, and nothing else.
-- A map is accepted just when it's well formed: it has only the three marks, spaces and tabs, and at least one row, its rows have the same number of plots and at most eight, no blank line comes between them, no empty cell comes before a plot, and it's evenly spaced. The field then has just the plots that were written, each in its place.
-- When a map is refused for one of those, it has that fault, on the line that was found. For spacing, that's the first line that breaks the rule.
+- A map is accepted just when it's well formed: it has only the three marks, spaces and tabs, and at least one row, its rows have the same number of plots and at most eight, no blank line comes between them, no line above the first has a tab, no empty cell comes before a plot, and it's evenly spaced. The field then has just the plots that were written, each in its place.
+- When a map is refused for one of those, it has that fault, on the line that was found. For spacing, or a tab above the first row, that's the first line that breaks the rule.
+- No line with a tab is passed over in numbering the rows of an accepted map or zone map. Each row's number counts every line down to it that has a plot or a tab.
 - The rows of an accepted map line up as they were typed: if two rows have no tabs, neither has a blank before or between its plots where the other has a plot.
 - A zone map fits just when it's well formed in the same way, with capital letters and `?` for its marks, has the field's rows and columns, and has a letter for each observed plot. Each plot then has the zone that was written for it. Otherwise it's refused, and it really has the fault that was found: on that line, or with those two sizes.
 

@@ -1,7 +1,8 @@
 // A surveyed field, and the map that the analyst writes it as.
 import ./map_format {
-  ends_empty_cell, has_empty_cell, has_only_marks, has_stray, is_allowed, is_cell_blank_before,
-  is_row, is_true_of, is_well_formed, marks_of, marks_on, plot_of, plots_on, rows_on, sheet_rows_in,
+  ends_empty_cell, has_empty_cell, has_only_marks, has_stray, has_tab, is_allowed,
+  is_cell_blank_before, is_empty_row, is_one_block, is_row, is_true_of, is_well_formed, marks_of,
+  marks_on, plot_of, plots_on, rows_on, sheet_rows_in,
 }
 import ./spacing
 
@@ -161,6 +162,7 @@ pub data Grid { start: Size, width: Width, rows: List<List<Char>> }
 pub type MapError =
   | no_plots
   | unknown_mark(line: Int, mark: Char)
+  | empty_row(line: Int)
   | empty_cell(line: Int)
   | too_wide(line: Int, plots: Int)
   | uneven(line: Int, plots: Int, width: Int)
@@ -176,6 +178,8 @@ pub fn MapError.message(self, kind: MapKind) -> Text {
   match self {
     :no_plots => "the map has no plots"
     :unknown_mark(line, mark) => "line {line}: {named(mark)} {kind.advice}"
+    :empty_row(line) =>
+      "line {line}: an empty row above the map: remove it, or write ? for each of its plots"
     :empty_cell(line) => "line {line}: an empty cell: remove the extra tab, or write ? for a gap"
     :too_wide(line, plots) => "line {line}: the row has {plots} plots, and the limit is {max_width}"
     :uneven(line, plots, width) =>
@@ -259,16 +263,32 @@ pub fn parse_grid(map: Str, kind: MapKind) -> Grid {
   var rows = List<List<Char>>(), blank_line: Int? = none, start = 0
   for index, text in lines {
     invariant rows == rows_on(lines[..index])
+    invariant if not rows.is_empty() {
+      every at in start..=start + rows.size { sheet_rows_in(lines[..at]) == at - start }
+    }
+
     invariant 0 <= start and start + rows.size <= index
     invariant (blank_line is none) == (start + rows.size == index)
     invariant if blank_line is some(blank) { blank == start + rows.size + 1 }
     invariant if rows.is_empty() { start == index }
+    invariant if not rows.is_empty() {
+      every at in 0..start { not has_tab(lines[at]) }
+    }
+
     invariant every at in 0..index {
       marks_on(lines[at]).size == if start <= at < start + rows.size { rows[0].size } else { 0 }
     }
 
     line = index + 1
     row = parse_row(text, line, kind)
+
+    // A blank line with a tab is a spreadsheet's row, so skipping it would renumber those below.
+    is_first_row = rows.is_empty() and not row.is_empty()
+    if is_first_row and lines[..index].find_where(above => above.has('\t')) is some(at) {
+      prove is_empty_row(lines, at)
+      fail MapError.empty_row(at + 1)
+    }
+
     if skips_a_cell(text) { fail MapError.empty_cell(line) }
     if row.is_empty() {
       if not rows.is_empty() and blank_line is none { blank_line = line }
@@ -277,7 +297,11 @@ pub fn parse_grid(map: Str, kind: MapKind) -> Grid {
     }
 
     // A blank line may stand for a track, so skipping it could link plots that aren't neighbors.
-    if blank_line is some(blank) { fail MapError.blank_line(blank) }
+    if blank_line is some(blank) {
+      prove is_row(lines[start]) and not is_row(lines[blank - 1]) and not is_one_block(lines)
+      fail MapError.blank_line(blank)
+    }
+
     if row.size > max_width { fail MapError.too_wide(line, row.size) }
     if rows.first() is some(first) and row.size != first.size {
       fail MapError.uneven(line, row.size, first.size)

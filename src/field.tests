@@ -24,6 +24,8 @@ test "a field is up to eight plots wide" {
 test "a malformed map is refused" {
   expect parse("") fails :no_plots
   expect parse(" \n\n") fails :no_plots
+  expect parse("\t\t\n \t\n") fails :no_plots
+  expect parse("\t\nx") fails :unknown_mark(2, 'x')
   expect parse("..\n.x") fails :unknown_mark(2, 'x')
   expect parse("..\r..") fails :unknown_mark(1, '\r')
   expect parse("#\t.\n\t#\t.") fails :empty_cell(2)
@@ -33,6 +35,11 @@ test "a malformed map is refused" {
   expect parse("\n..\n...") fails :uneven(3, 3, 2)
   expect parse("..\n.") fails :uneven(2, 1, 2)
   expect parse("##\n\n\n##") fails :blank_line(2)
+}
+
+test "an empty row above the map is named ahead of the faults in its rows' cells and spacing" {
+  rows = each("#", "\t#\t.", ".........", "..\n.", "#\n\n#", "#  #", "#\nx")
+  expect parse(" \n \t\n\n\t\n{rows}") fails :empty_row(2)
 }
 
 test "any field reads back from its map, however it's divided and indented" (
@@ -93,6 +100,30 @@ test "every short text is read or refused as a second reading has it" {
   }
 }
 
+// A second reading of the rule for empty rows. Returns the number of the first line that breaks it.
+fn first_empty_row(map: Str) -> Int? {
+  before_plots = map[..try map.find('#')]
+  above_rows = before_plots[..try before_plots.find_last('\n')]
+  above_rows[..try above_rows.find('\t')].count("\n") + 1
+}
+
+test "every short text is refused for an empty row just where a second reading finds one" {
+  pieces = ["#", " ", "\t", "\n", "\r\n"]
+  for size in 0..=7 {
+    for choice in 0..pieces.size.pow(size) {
+      map = List.filled_by(size, at => pieces[choice / pieces.size.pow(at) % pieces.size]).join("")
+      named: Int? = {
+        _ = parse(map)
+        none
+      } catch e {
+        if e is :empty_row(line) { line } else { none }
+      }
+
+      expect (map, named) == (map, first_empty_row(map))
+    }
+  }
+}
+
 // Every way to write a row of this many plots, from a few indents, gaps and endings.
 fn spellings(width: Int) -> List<Text> {
   var rows: List<Text> = ["#", " #", "  #"]
@@ -107,7 +138,7 @@ test "a map is refused at the first line that a second reading finds unevenly sp
   rows = spellings(each(1..=3))
   for first in rows {
     for other in rows {
-      map = " \t\n{first}\n{first}\n{other}\r\n{first}\n{other}\n   \n"
+      map = "  \n{first}\n{first}\n{other}\r\n{first}\n{other}\n   \n"
       named: Int? = {
         _ = parse(map)
         none

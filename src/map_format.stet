@@ -37,9 +37,16 @@ pub spec fn plots_on(lines: [Str]) -> [List<Plot>] {
   rows_on(lines).map(row => row.map(mark => plot_of(mark)))
 }
 
+pub spec fn has_tab(line: Str) -> Bool { line.bytes.has('\t') }
+
+// The line has a tab, and is above the first row.
+pub spec fn is_empty_row(lines: [Str], at: Int) -> Bool {
+  0 <= at < lines.size and has_tab(lines[at]) and every above in 0..=at { not is_row(lines[above]) }
+}
+
 // How many of these lines are rows of a spreadsheet, where even an empty row has its tabs.
 pub spec fn sheet_rows_in(lines: [Str]) -> Int {
-  lines.count(line => is_row(line) or line.bytes.has('\t'))
+  lines.count(line => is_row(line) or has_tab(line))
 }
 
 // The rows are of one width, and every line between two rows is a row.
@@ -114,6 +121,7 @@ pub spec fn is_evenly_spaced(lines: [Str]) -> Bool {
 pub spec fn is_well_formed(lines: [Str], kind: MapKind) -> Bool {
   (any line in lines { is_row(line) })
     and (every line in lines { has_only_marks(line, kind) and marks_on(line).size <= 8 })
+    and (every at in 0..lines.size { not is_empty_row(lines, at) })
     and (every line in lines { not has_empty_cell(line) })
     and is_one_block(lines)
     and is_evenly_spaced(lines)
@@ -128,6 +136,9 @@ pub spec fn is_true_of(error: MapError, lines: [Str], kind: MapKind) -> Bool {
   match error {
     :no_plots => not any text in lines { is_row(text) }
     :unknown_mark(line, mark) => lines.get(line - 1) is some(text) and has_stray(text, mark, kind)
+    :empty_row(line) => is_empty_row(lines, line - 1)
+      and (every above in 0..line - 1 { not has_tab(lines[above]) })
+      and any below in line..lines.size { is_row(lines[below]) }
     :empty_cell(line) => lines.get(line - 1) is some(text) and has_empty_cell(text)
     :too_wide(line, plots) => lines.get(line - 1) is some(text) and marks_on(text).size == plots > 8
     :uneven(line, plots, width) => lines.get(line - 1) is some(text)
