@@ -710,3 +710,19 @@ test "blank lines are ignored above the map if they have no tab, and below it" w
     expect run_command("-t 0.05 --skip-rows 1 map") == CommandResult { stdout }
   })
 }
+
+// ## The command line
+
+const list_advice = ", and --skip-rows takes one list with no spaces, such as 1,11-12"
+
+fn miscount(how: Str, advice: Str) -> CommandResult {
+  refusal(2, "too {how} arguments for MAP: expected 1{advice} (see --help)")
+}
+
+test "a list that has a space or is left out gets a message about --skip-rows" with scenarios {
+  with_tool(() => {
+    write_file("map", "##.\n.#.\n...\n...\n")
+    expect run_command("-t 0.05 --skip-rows 1, 4 map") == miscount("many", list_advice)
+    expect run_command("-t 0.05 --skip-rows map") == miscount("few", list_advice)
+  })
+}
