@@ -726,3 +726,27 @@ test "a list that has a space or is left out gets a message about --skip-rows" w
     expect run_command("-t 0.05 --skip-rows map") == miscount("few", list_advice)
   })
 }
+
+test "a wrong number of arguments names --skip-rows just when that was given" with scenarios {
+  with_tool(() => {
+    // The last two only look like the option: one is a zone file, and the other an argument.
+    (words, arguments, is_given) = each(
+      ("--skip-rows 1", 0, true),
+      ("--skip-rows=1", 0, true),
+      ("--skip-rows=", 0, true),
+      ("--skip-rows 1 , 3", 2, true),
+      ("--skip-rows=1 - 3", 2, true),
+      ("--skip-rows 1 --counts --skip-rows 2, 3", 1, true),
+      ("--skip-rows 1 --", 0, true),
+      ("--counts", 0, false),
+      ("--zones=--skip-rows", 0, false),
+      ("-- --skip-rows", 1, false),
+    )
+    before = each(0..=2)
+    after = each(0..=2)
+    total = before + arguments + after
+    if total == 1 { return }
+    expect run_command("-t 0.05 {"map ".repeat(before)}{words}{" map".repeat(after)}")
+      == miscount(if total == 0 { "few" } else { "many" }, if is_given { list_advice } else { "" })
+  })
+}
