@@ -46,4 +46,5 @@ With `--skip-rows`, the rules about plots, placements and zones' numbers are abo
 - The limit of 20,000 applies whenever `--zones` is given, even to a single zone, and never without it.
 - A number in `--skip-rows` may have leading zeros and any number of digits, and a range may be of one row, as in `3-3`. A huge number is a row that the map doesn't have, and not a malformed list.
 - Every refusal of a list of rows has the words "skip-rows". If the map lacks some of its rows, the refusal names the end of the first item that goes too far.
+- If there are too many or too few arguments and `--skip-rows` was given, the message also says that it takes one list with no spaces, such as `1,11-12`. That's so even if the list was right. After `--`, that word is an argument and not the option.
 - Only the row numbers show where rows were skipped. The marked map has its usual one line between two rows, with no links on it.

@@ -131,6 +131,27 @@ fn read_input(path: Path?) -> List<u8> {
   io.reader_or_stdin(path).read_all()
 }
 
+// A failed read doesn't say which options it found. A value that starts with a dash has to be
+// joined to its option, so until `--`, an argument with this name is the option itself.
+fn was_skip_rows_given() -> Bool {
+  for argument in Env.args() {
+    if argument == "--" { break }
+    if argument.cut('=').0 == "--skip-rows" { return true }
+  }
+
+  false
+}
+
+// A list that has a space in it, or is left out, looks like the wrong number of maps.
+fn with_list_advice(error: cli.Error) -> cli.Error {
+  if error.reason is not :too_few | :too_many or not was_skip_rows_given() { return error }
+  miscount: LogLine = "{error.reason.before}{error.name}{error.reason.behind}1"
+  cli.invalid(
+    "patches",
+    "{miscount}, and --skip-rows takes one list with no spaces, such as 1,11-12",
+  )
+}
+
 fn main() -> u8 {
   // The one answer is for the options that were given and the files that they name.
   claim before answer(map, zone_map, options) {
@@ -159,7 +180,7 @@ fn main() -> u8 {
   claim after read_input(_) returned _ { answer called or read_input failed _ }
   claim never uses Stdout except [answer, cli.read, cli.report]
 
-  options = cli.read<Options>("patches") catch e { return cli.report(e) }
+  options = cli.read<Options>("patches") catch e { return cli.report(with_list_advice(e)) }
   if options.map.path() is none and options.zones is some(file) and file.path() is none {
     return cli.report(cli.invalid("patches", "the map and --zones can't both be standard input"))
   }
