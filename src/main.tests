@@ -750,3 +750,11 @@ test "a wrong number of arguments names --skip-rows just when that was given" wi
       == miscount(if total == 0 { "few" } else { "many" }, if is_given { list_advice } else { "" })
   })
 }
+
+test "the help says that MAP may be -" with scenarios {
+  with_tool(() => {
+    expect run_command("--help").stdout.contains(
+      " a line for each row: . healthy, # stressed, ? unobserved (- for standard input)\n"
+    )
+  })
+}
