@@ -758,3 +758,20 @@ test "the help says that MAP may be -" with scenarios {
     )
   })
 }
+
+test "the help offers - for just the arguments and options that read standard input"
+    with scenarios {
+  with_tool(() => {
+    entries = run_command("--help").stdout
+      .lines()
+      .filter(line => line.starts_with("  "))
+      .map(line => "{line}")
+    expect not entries.is_empty()
+    for entry in entries {
+      name = entry.words().first() else panic("an entry begins with its name")
+      words: Text = if name.starts_with("-") { "{name.trim_suffix(",")} - map" } else { "-" }
+      was_read = run_command("-t 0.05 {words}", input: "x").stderr.contains("line 1: 'x'")
+      expect (entry, entry.contains("(- for standard input")) == (entry, was_read)
+    }
+  })
+}
