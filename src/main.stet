@@ -14,7 +14,8 @@ import ./zones
 
 // Decides whether the stressed plots of a narrow field form patches.
 data Options {
-  map: cli.FileOrDash,     // a line for each row: . healthy, # stressed, ? unobserved
+  // a line for each row: . healthy, # stressed, ? unobserved (- for standard input)
+  map: cli.FileOrDash,
   threshold: Threshold,    // declare clustering at this chance or less, such as 0.05 or 1/20
   zones: cli.FileOrDash?,  // a map of known zones, with a capital letter for each plot
   skip_rows: RowList?,     // leave out these rows, such as 1,11-12
