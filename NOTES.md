@@ -43,7 +43,7 @@ With `--skip-rows`, the rules about plots, placements and zones' numbers are abo
 - Every refusal of a zone map has the word "zones". One that's malformed, or has `?` for an observed plot, is named by its line in the file. One of the wrong size gets both sizes.
 - Only the first fault is reported, in this order: a bad option, such as a malformed list of rows, `-` for both files, an unreadable map, an unreadable zone file, a malformed map, a malformed zone map, its size, a `?` for an observed plot, a skipped row that the map doesn't have, a list that leaves no row, and too much to count.
 - A zone map's row of more than eight plots is malformed, as a map's is, so it's refused by its line and not by the two sizes.
-- The limit of 20,000 applies whenever `--zones` is given, even to a single zone, and never without it.
+- The limit of 20,000 applies whenever `--zones` is given, even to a single zone, and never without it. Zones within it are counted, however much time and memory they take.
 - A number in `--skip-rows` may have leading zeros and any number of digits, and a range may be of one row, as in `3-3`. A huge number is a row that the map doesn't have, and not a malformed list.
 - Every refusal of a list of rows has the words "skip-rows". If the map lacks some of its rows, the refusal names the end of the first item that goes too far.
 - If there are too many or too few arguments and `--skip-rows` was given, the message also says that it takes one list with no spaces, such as `1,11-12`. That's so even if the list was right. After `--`, that word is an argument and not the option.

@@ -102,6 +102,13 @@ Exact odds, among all placements that keep each zone's number of stressed plots:
 
 The time grows with that product, with the field's length and with its stressed plots. On four cores, 8 × 40 plots with four zones of ten stressed take 2 to 5 seconds in bands or strips, and 3 to 11 seconds and 70 MB if the zones are mixed all over the field. Those mixed zones take 20 to 30 seconds on 8 × 200. Near the limit, 8 × 100 with two zones of 140 take 40 seconds and 900 MB.
 
+**The limit of 20,000 bounds neither time nor memory, and nothing is printed until the count ends.** Both of these are within the limit, and a longer field can take more still. On four cores:
+
+| Field | Zones | With zones | Without |
+|-|-|-|-|
+| 8 × 250 | two halves, with 99 and 199 stressed | 183 s, 1.3 GB | 9 s, 28 MB |
+| 8 × 150 | the first 20 rows with 30 stressed, the rest with 600 | 94 s, 1.7 GB | 12 s, 76 MB |
+
 ## Skipping rows
 
 Wheels stress the headlands, and any row that a tramline runs through, so those rows say nothing about patches. `--skip-rows LIST` leaves them out, and reports on the field that remains.
@@ -179,7 +186,7 @@ These hold for every map, zone map, threshold and list of rows, whenever the run
 
 - Splitting the command line into options, and reading the files or standard input, which Stet's libraries do. The same goes for stopping when either fails, as for a malformed list of rows, or when `-` is given for both files.
 - That a refusal or a failed write exits with the code that's given above, and never with 0. The proofs tell a bad map, a list that can't be used and a failed write apart, but don't fix their numbers.
-- The error messages. A fault that's found in a map is proved to be real, but not that the message tells of it, gives its line and numbers, or puts the map's fault ahead of the zone map's.
+- The help and the error messages. A fault that's found in a map is proved to be real, but not that the message tells of it, gives its line and numbers, or puts the map's fault ahead of the zone map's.
 - The legend's words, and that the tables' columns line up.
 - That a short chance is the least four-digit number that isn't below the exact one, has no trailing zeros, and has an exponent only below 0.000001.
 - That 40 rows with four zones of ten take under a minute.
