@@ -1,7 +1,7 @@
 # Notes
 
 ## Open questions
-- Are the rows on either side of a skipped row neighbors? The ticket says to drop the skipped rows, and none of its cases skips one in the middle of the field. I've taken it that they aren't, since their plots share no side, and closing them up would make pairs that the field doesn't have (rules 1 and 13).
+None.
 
 ## Rules that must always hold
 1. The odds are exact: every placement of the stressed plots is counted once, under the number of neighboring pairs that it really makes. With zones, those are the placements that keep each zone's number of stressed plots, and no other is counted.

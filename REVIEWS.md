@@ -1,5 +1,7 @@
 # Reviews
 
+The owner has decided all six of the cases that the two reviews below left open. README.md and NOTES.md have the rules as they are today.
+
 ## 2027-01-09, after `--skip-rows` (ae416a6)
 
 **No bug was found.**
