@@ -42,6 +42,23 @@ test "an empty row above the map is named ahead of the faults in its rows' cells
   expect parse(" \n \t\n\n\t\n{rows}") fails :empty_row(2)
 }
 
+test "of two faults in a map, the one that's met first in reading its rows is named" {
+  // In one row, and the blank lines above it:
+  expect parse("\t\n\tx") fails :unknown_mark(2, 'x')
+  expect parse("#\n\n\tx") fails :unknown_mark(3, 'x')
+  expect parse("#\n\n\t#") fails :empty_cell(3)
+  expect parse("\t.........") fails :empty_cell(1)
+  expect parse("#\n\t\n\n.........") fails :blank_line(2)
+  expect parse("#\n\n..") fails :blank_line(2)
+  expect parse("#\n.........") fails :too_wide(2, 9)
+
+  // In different rows, where spacing comes last:
+  expect parse("#\n..\nx") fails :uneven(2, 2, 1)
+  expect parse("#\n\n#\nx") fails :blank_line(2)
+  expect parse("#  #\n...") fails :uneven(2, 3, 2)
+  expect parse("#  #\n\n..") fails :blank_line(2)
+}
+
 test "any field reads back from its map, however it's divided and indented" (
   width: Width,
   plots: List<[Plot; 8]>,

@@ -3,6 +3,14 @@ import server/scenarios { CommandResult, run_command, start_command, write_file 
 
 const small_map = "###\n.?.\n...\n"
 
+// A whole report is too long to read inside a test, so each has a file.
+const expected_reports: [(Str, Str)] = embed "expected/"
+
+fn printing(name: Str) -> CommandResult {
+  (_, stdout) = expected_reports.first_where(file => file.0 == name) else panic("{name} is missing")
+  CommandResult { stdout }
+}
+
 fn with_tool(scene: fn()) {
   scenarios.run(main, autostart: false, files: [("map", small_map)], scene)
 }
@@ -32,6 +40,19 @@ test "the threshold decides the verdict" with scenarios {
   with_tool(() => {
     expect run_command("-t 1/28 map").stdout.contains("Along rows: CLUSTERED\n")
     expect run_command("-t 0.0357 map").stdout.contains("Along rows: no clustering shown\n")
+  })
+}
+
+test "a solid patch is clustered in both directions, with a tiny chance" with scenarios {
+  with_tool(() => {
+    write_file("map", "........\n.####...\n.####...\n.####.?.\n" + "........\n".repeat(3))
+    expect run_command("-t .001 map") == printing("solid-patch.txt")
+  })
+}
+
+test "the exact chance decides, and not the short one that's rounded up" with scenarios {
+  with_tool(() => {
+    expect run_command("-t 5% -t 0.035715 map") == printing("threshold-below-short-chance.txt")
   })
 }
 
@@ -126,6 +147,23 @@ test "a character that looks like a space is named by its code" with scenarios {
       "line 1: '\u{a0}' (U+00A0) isn't a plot: "
         + "write . for healthy, # for stressed or ? for unobserved",
     )
+  })
+}
+
+test "a stray character in the first row is named ahead of an empty row above it" with scenarios {
+  with_tool(() => {
+    expect run_command("-t 0.05 -", input: "\t\n#\u{a0}#\n..\n") == refusal(
+      1,
+      "line 2: '\u{a0}' (U+00A0) isn't a plot: "
+        + "write . for healthy, # for stressed or ? for unobserved",
+    )
+  })
+}
+
+test "a blank line is named ahead of a wide row below it and uneven spacing above" with scenarios {
+  with_tool(() => {
+    expect run_command("-t 0.05 -", input: "#  #\n. .\n\n\n.........\n")
+      == refusal(1, "line 3: a blank line between rows: remove it, or write a row of ? for a gap")
   })
 }
 
@@ -361,6 +399,12 @@ test "zones at the limit of 20,000 are counted, and their lines may outrun the m
   })
 }
 
+test "a field with nothing observed may have a zone map with no letter" with scenarios {
+  with_tool(() => {
+    expect run_zoned("-t 0.99", "??\n??\n", "??\n??\n") == printing("nothing-observed.txt")
+  })
+}
+
 test "zones that are too much to count are refused" with scenarios {
   with_tool(() => {
     map = "#.#.#.#.\n#.#.#.#.\n#.#.#.#.\n#.#.#...\n"
@@ -405,6 +449,14 @@ test "a zone file that's missing, isn't text or shares standard input is refused
     expect run_command("-t 0.05 --zones photo map") == refusal(1, "zones: the map isn't UTF-8 text")
     expect run_command("-t 0.05 --zones - -", input: small_map)
       == refusal(2, "the map and --zones can't both be standard input (see --help)")
+  })
+}
+
+test "a missing zone file is named ahead of a malformed map" with scenarios {
+  with_tool(() => {
+    write_file("map", "#x\n..\n")
+    expect run_command("-t 0.05 --zones lost map")
+      == refusal(2, "zones: \"lost\": no such file or folder")
   })
 }
 
@@ -620,6 +672,14 @@ test "the rows on either side of a skipped one aren't neighbors in any placement
   })
 }
 
+test "zones and counts go by the rows on either side of a tramline" with scenarios {
+  with_tool(() => {
+    map = "#.#\n##.\n###\n#?.\n.#.\n..#\n"
+    expect run_zoned("-t 0.25 --counts --skip-rows 3", map, "AAB\nAAB\nTTT\nA?B\nABB\nBBB\n")
+      == printing("zones-and-tramline.txt")
+  })
+}
+
 test "a list that's empty or malformed is refused before the map is read" with scenarios {
   with_tool(() => {
     list = each("3-2", "", "0", "1,", "-1", "1-2-3", "x")
@@ -758,6 +818,13 @@ const list_advice = ", and --skip-rows takes one list with no spaces, such as 1,
 
 fn miscount(how: Str, advice: Str) -> CommandResult {
   refusal(2, "too {how} arguments for MAP: expected 1{advice} (see --help)")
+}
+
+test "a second map is refused" with scenarios {
+  with_tool(() => {
+    write_file("map", "##\n..\n")
+    expect run_command("-t 0.05 map map") == miscount("many", "")
+  })
 }
 
 test "a list that has a space or is left out gets a message about --skip-rows" with scenarios {
