@@ -2,9 +2,10 @@ import ./field
 import ./model
 import ./row_list { RowList }
 import ./skipping
+import ./survey
 
 test "stressed neighbors are linked, but not through an unobserved plot" {
-  expect marked_map(field.parse("##?#\n#?.#\n.#.?")) == [
+  expect marked_map(survey.parse("##?#\n#?.#\n.#.?")) == [
     "   1 2 3 4",
     "1  #-# ? #",
     "   |     |",
@@ -15,7 +16,7 @@ test "stressed neighbors are linked, but not through an unobserved plot" {
 }
 
 test "the plots stay lined up when the row numbers get longer" {
-  lines = marked_map(field.parse("#.\n".repeat(10)))
+  lines = marked_map(survey.parse("#.\n".repeat(10)))
   expect lines[..2] == ["    1 2", " 1  # ."]
   expect lines[18..] == ["    |  ", "10  # ."]
 }
@@ -56,7 +57,7 @@ test "each plot and link stands under its column's number, and nothing else is d
 }
 
 test "the zone map is numbered and spaced like the marked map, with nothing between its rows" {
-  zoned = zones.add(field.parse("##?\n".repeat(10)), "AZ?\n".repeat(9) + "BBC")
+  zoned = zones.add(survey.parse("##?\n".repeat(10)), "AZ?\n".repeat(9) + "BBC")
   lines = zone_map(zoned)
   expect lines[..3] == ["    1 2 3", " 1  A Z ?", " 2  A Z ?"]
   expect lines[9..] == [" 9  A Z ?", "10  B B C"]
@@ -72,13 +73,13 @@ fn without(whole: Field, written: Str) -> Field {
 }
 
 test "skipped rows aren't drawn, and nothing is linked across them" {
-  rest = without(zones.add(field.parse("##\n".repeat(11)), "AB\n".repeat(11)), "1,3-8,11")
+  rest = without(zones.add(survey.parse("##\n".repeat(11)), "AB\n".repeat(11)), "1,3-8,11")
   expect marked_map(rest) == ["    1 2", " 2  #-#", "       ", " 9  #-#", "    | |", "10  #-#"]
   expect zone_map(rest) == ["    1 2", " 2  A B", " 9  A B", "10  A B"]
 }
 
 test "the row numbers are padded to the widest that's shown" {
-  whole = field.parse("#\n".repeat(100))
+  whole = survey.parse("#\n".repeat(100))
   expect marked_map(without(whole, "1-8,10-100")) == ["   1", "9  #"]
   expect marked_map(without(whole, "2-99")) == ["     1", "  1  #", "      ", "100  #"]
 }

@@ -9,6 +9,7 @@ import ./report_format { is_report_of }
 import ./row_list { RowList }
 import ./skipping { can_skip, is_rest_of }
 import ./splits
+import ./survey
 import ./threshold { Threshold }
 import ./zones
 
@@ -92,7 +93,7 @@ fn answer(map: [u8], zone_map: [u8]?, options: Options) -> u8 {
   claim if result == output_lost { io.with_stdout failed _ }
 
   text = map.utf8() else return report_error(bad_map, "the map isn't UTF-8 text")
-  var surveyed = field.parse(text) catch e { return report_error(bad_map, e.message(:survey)) }
+  var surveyed = survey.parse(text) catch e { return report_error(bad_map, e.message(:survey)) }
   if zone_map is some(bytes) {
     letters = bytes.utf8() else return report_error(bad_map, "zones: the map isn't UTF-8 text")
     surveyed = zones.add(surveyed, letters) catch e { return report_error(bad_map, e.message()) }

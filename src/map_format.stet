@@ -1,6 +1,7 @@
 // What a map says, and when it's well formed. These definitions never run. They spell out the marks
 // and the widest row for themselves, so that a slip in the reader's table or limit is caught.
-import ./field { MapError, MapKind, Plot }
+import ./field { Plot }
+import ./grid { MapError, MapKind }
 import ./spacing { Divider }
 import ./zones { ZoneError }
 

@@ -1,6 +1,6 @@
-import ./field
 import ./model
 import ./skipping
+import ./survey
 import ./zones
 
 fn threshold(written: Str) -> Threshold {
@@ -8,7 +8,7 @@ fn threshold(written: Str) -> Threshold {
 }
 
 fn verdict(map: Str, direction: Direction, written: Str) -> Text {
-  odds = of(field.parse(map), direction, threshold(written))
+  odds = of(survey.parse(map), direction, threshold(written))
   "{odds.as_clustered}/{odds.total} {odds.is_clustered}"
 }
 
@@ -64,7 +64,7 @@ test "zones never change the pairs found, and a single one doesn't change the od
 }
 
 test "zones that are drawn around the stressed plots explain any patch away" {
-  zoned = zones.add(field.parse("####\n....\n...."), "AAAA\nBBBB\nBBBB")
+  zoned = zones.add(survey.parse("####\n....\n...."), "AAAA\nBBBB\nBBBB")
   odds = of(zoned, :along, threshold("0.999999"))
   expect "{odds.pairs}: {odds.as_clustered}/{odds.total} {odds.is_clustered}" == "3: 1/1 false"
 }

@@ -1,10 +1,11 @@
 import ./field { Plot }
 import ./model
 import ./skipping
+import ./survey
 
 fn report(map: Str, written: Str, with_counts: Bool = false) -> Text {
   threshold = Threshold.read(written) else panic("the test's threshold is valid")
-  of(field.parse(map), threshold, with_counts)
+  of(survey.parse(map), threshold, with_counts)
 }
 
 test "the verdicts stand beside the map, and the exact odds below it" {
@@ -123,12 +124,12 @@ test "the same holds for every field of two rows of three" {
   marks = List.filled_by(6, _ => each(".", "#", "?")).join("")
   map = "{marks[..3]}\n{marks[3..]}"
   text = report(map, "1/3", with_counts: true)
-  for direction in Direction.all { check_direction(text, field.parse(map), direction, (1, 3)) }
+  for direction in Direction.all { check_direction(text, survey.parse(map), direction, (1, 3)) }
 }
 
 fn zoned_report(map: Str, zone_map: Str, written: Str) -> Text {
   threshold = Threshold.read(written) else panic("the test's threshold is valid")
-  of(zones.add(field.parse(map), zone_map), threshold, with_counts: true)
+  of(zones.add(survey.parse(map), zone_map), threshold, with_counts: true)
 }
 
 test "the same holds with zones, and each letter has its line" (

@@ -1,4 +1,5 @@
 import ./model
+import ./survey
 import ./zones
 
 fn without(whole: Field, written: Str) -> Field {
@@ -6,20 +7,20 @@ fn without(whole: Field, written: Str) -> Field {
 }
 
 test "the other rows keep their plots, zones and numbers" {
-  whole = zones.add(field.parse("##\n#.\n??\n.?\n.."), "HH\nAB\n??\nC?\nHH")
-  expected = zones.add(field.parse("#.\n.?"), "AB\nC?")
+  whole = zones.add(survey.parse("##\n#.\n??\n.?\n.."), "HH\nAB\n??\nC?\nHH")
+  expected = zones.add(survey.parse("#.\n.?"), "AB\nC?")
   expect without(whole, "5,1,3")
     == Field { ..expected, skipped: Skipped { list: "5,1,3", kept: [2, 4] } }
 }
 
 test "there's a gap only where skipped rows lay between two others" {
-  rest = without(field.parse(".\n".repeat(8)), "1,4-5,8")
+  rest = without(survey.parse(".\n".repeat(8)), "1,4-5,8")
   expect List.filled_by(4, row => (rest.number_at(row), rest.follows_gap(row)))
     == [(2, false), (3, false), (6, true), (7, false)]
 }
 
 test "a row that the map doesn't have is refused, and so is a list that leaves none" {
-  whole = field.parse("\n##.\n.#.\n...\n")
+  whole = survey.parse("\n##.\n.#.\n...\n")
   expect without(whole, each("4", "3-4", "1-4")) fails :no_such_row(_, 3)
   expect without(whole, each("1-3", "1,2-3", "3,2,1,1")) fails :no_row_left
 }

@@ -1,6 +1,7 @@
 import ./field
 import ./model
 import ./strip
+import ./survey
 import ./zones
 
 fn swept(surveyed: field.Field, direction: strip.Direction) -> List<Nat> {
@@ -9,7 +10,7 @@ fn swept(surveyed: field.Field, direction: strip.Direction) -> List<Nat> {
 }
 
 fn counts(map: Str, direction: strip.Direction) -> List<Text> {
-  swept(field.parse(map), direction).map(count => count.decimal())
+  swept(survey.parse(map), direction).map(count => count.decimal())
 }
 
 test "placements that can be counted by hand" {
@@ -27,7 +28,7 @@ test "there's one placement if no plot is stressed, or all are" {
 }
 
 test "a pair counts even where a border runs through it" {
-  zoned = zones.add(field.parse("#.#."), "AABB")
+  zoned = zones.add(survey.parse("#.#."), "AABB")
   expect swept(zoned, :along).map(count => count.decimal()) == ["3", "1"]
 }
 

@@ -1,5 +1,6 @@
 // Reads the map of the zones that were known before the survey, and fits it to the field.
-import ./field { Field, MapError, Zone, no_zone }
+import ./field { Field, Zone, no_zone }
+import ./grid { MapError }
 import ./map_format { fits, is_true_of_zones, zone_of, zones_on }
 import ./splits
 
@@ -47,20 +48,23 @@ pub fn add(take surveyed: Field, map: Str) -> Field {
   claim if succeeds { result.skipped == surveyed.skipped }
   claim if fails error { is_true_of_zones(error, map.lines(), surveyed.rows) }
 
-  grid = field.parse_grid(map, :zones) catch e { fail ZoneError.malformed(e) }
-  if grid.rows.size != surveyed.rows.size or grid.width != surveyed.width {
-    fail ZoneError.wrong_size((grid.rows.size, grid.width), (surveyed.rows.size, surveyed.width))
+  letters = grid.parse(map, :zones) catch e { fail ZoneError.malformed(e) }
+  if letters.rows.size != surveyed.rows.size or letters.width != surveyed.width {
+    fail ZoneError.wrong_size(
+      (letters.rows.size, letters.width),
+      (surveyed.rows.size, surveyed.width),
+    )
   }
 
-  for row, marks in grid.rows {
+  for row, marks in letters.rows {
     for column, mark in marks {
       if mark == '?' and surveyed.rows[row][column] != :unobserved {
-        fail ZoneError.observed_without_zone(grid.start + row + 1, column + 1)
+        fail ZoneError.observed_without_zone(letters.start + row + 1, column + 1)
       }
     }
   }
 
-  Field { ..surveyed, zones: grid.rows.map(marks => marks.map(mark => zone_marked(mark))) }
+  Field { ..surveyed, zones: letters.rows.map(marks => marks.map(mark => zone_marked(mark))) }
 }
 
 // The sweep's time and memory grow with the number of splits.

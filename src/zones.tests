@@ -1,14 +1,15 @@
 import ./model
+import ./survey
 
 fn refusal(map: Str, zones: Str) -> Text {
-  surveyed = field.parse(map)
+  surveyed = survey.parse(map)
   _ = add(surveyed, zones) catch e { return e.message() }
   "accepted"
 }
 
 test "each plot gets its letter's zone, however the two maps are spaced" {
   zones = each("AZ?\nBAC", "\u{feff}\n  A Z ? \r\n  B A C\n\n", "A\tZ\t?\t\nB \t A\tC")
-  surveyed = field.parse("# . ?\n. # ?")
+  surveyed = survey.parse("# . ?\n. # ?")
   expect add(surveyed, zones) == Field { ..surveyed, zones: [[1, 26, no_zone], [2, 1, 3]] }
 }
 
@@ -62,7 +63,7 @@ fn with_stressed(quotas: [Int]) -> Field {
     zones.add("{Char(u8('A' + at))}\n".repeat(quota + 2))
   }
 
-  add(field.parse(map), zones)
+  add(survey.parse(map), zones)
 }
 
 test "zones are too much just when their product is over 20,000" {
