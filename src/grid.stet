@@ -2,10 +2,12 @@
 import ./field { Plot, Width, max_width }
 import ./map_format {
   ends_empty_cell, has_empty_cell, has_only_marks, has_stray, has_tab, is_allowed,
-  is_cell_blank_before, is_empty_row, is_one_block, is_row, is_true_of, is_well_formed, marks_of,
-  marks_on, rows_on, sheet_rows_in,
+  is_cell_blank_before, is_empty_row, is_margin, is_one_block, is_row, is_true_of, is_well_formed,
+  marks_of, marks_on, rows_on, sheet_rows_in,
 }
 import ./spacing
+
+part proofs/grid
 
 // The two kinds of map have the same rules for lines, cells and spacing, and differ in their marks.
 pub table MapKind | advice: Str {
@@ -56,7 +58,7 @@ pub fn MapError.message(self, kind: MapKind) -> Text {
   }
 }
 
-fn parse_row(text: Str, line: Int, kind: MapKind) -> List<Char> {
+fn parse_marks(text: Str, line: Int, kind: MapKind) -> List<Char> {
   claim succeeds == has_only_marks(text, kind)
   claim if succeeds { result == marks_on(text) }
   claim if fails error {
@@ -102,71 +104,50 @@ fn skips_a_cell(text: [u8]) -> Bool {
   false
 }
 
-// Reads a map that has a line for each row, and a mark for each plot.
-pub fn parse(map: Str, kind: MapKind) -> Grid {
-  claim succeeds == is_well_formed(map.lines(), kind)
-  claim if succeeds { result.rows == rows_on(map.lines()) }
+fn has_marks(text: Str) -> Bool {
+  claim result == is_row(text)
+
+  text.chars.any(mark => mark is not ' ' | '\t')
+}
+
+// Returns a line's marks, unless it has a fault that can be seen without the other lines.
+fn parse_line(text: Str, line: Int, kind: MapKind) -> List<Char> {
+  marks = parse_marks(text, line, kind)
+  if skips_a_cell(text) { fail MapError.empty_cell(line) }
+  marks
+}
+
+// A blank line with a tab is a spreadsheet's row, so skipping it would renumber those below.
+fn check_above_rows(lines: [Str], start: Size, kind: MapKind) {
+  require start < lines.size
+
+  at = lines[..start].find_where(text => text.has('\t')) else return
+
+  // If the first row has a stray character, the file may not be a map at all, so that comes first.
+  _ = parse_marks(lines[start], start + 1, kind)
+  fail MapError.empty_row(at + 1)
+}
+
+// Reads the rows from `start` to the next blank line, or the end of the map.
+fn parse_rows(lines: [Str], start: Size, kind: MapKind) -> List<List<Char>> {
+  proved require start < lines.size and is_row(lines[start]) and is_margin(lines[..start])
   claim if succeeds {
-    result.start + result.rows.size <= map.lines().size and every at, row in result.rows {
-      row == marks_on(map.lines()[result.start + at])
-        and rows_on(map.lines()[..result.start + at]).size == at
-    }
+    are_rows_from(start, result, lines, kind)
+      and result.size > 0
+      and ends_block(start + result.size, lines)
   }
 
-  // Each row has the number that it had in the spreadsheet, so that the right ones are skipped.
-  claim if succeeds {
-    every at, line in map.lines() {
-      if is_row(line) {
-        result.rows.get(sheet_rows_in(map.lines()[..at])) is some(row) and row == marks_on(line)
-      }
-    }
+  claim if fails error {
+    is_true_of(error, lines, kind) and not is_well_formed(lines, kind)
   }
 
-  claim if fails error { is_true_of(error, map.lines(), kind) }
+  var rows = List<List<Char>>()
+  for at in start..lines.size {
+    invariant start + rows.size == at and are_rows_from(start, rows, lines, kind)
 
-  lines = map.lines()
-  var rows = List<List<Char>>(), blank_line: Int? = none, start = 0
-  for index, text in lines {
-    invariant rows == rows_on(lines[..index])
-    invariant if not rows.is_empty() {
-      every at in start..=start + rows.size { sheet_rows_in(lines[..at]) == at - start }
-    }
-
-    invariant 0 <= start and start + rows.size <= index
-    invariant (blank_line is none) == (start + rows.size == index)
-    invariant if blank_line is some(blank) { blank == start + rows.size + 1 }
-    invariant if rows.is_empty() { start == index }
-    invariant if not rows.is_empty() {
-      every at in 0..start { not has_tab(lines[at]) }
-    }
-
-    invariant every at in 0..index {
-      marks_on(lines[at]).size == if start <= at < start + rows.size { rows[0].size } else { 0 }
-    }
-
-    line = index + 1
-    row = parse_row(text, line, kind)
-
-    // A blank line with a tab is a spreadsheet's row, so skipping it would renumber those below.
-    is_first_row = rows.is_empty() and not row.is_empty()
-    if is_first_row and lines[..index].find_where(above => above.has('\t')) is some(at) {
-      prove is_empty_row(lines, at)
-      fail MapError.empty_row(at + 1)
-    }
-
-    if skips_a_cell(text) { fail MapError.empty_cell(line) }
-    if row.is_empty() {
-      if not rows.is_empty() and blank_line is none { blank_line = line }
-      if rows.is_empty() { start += 1 }
-      continue
-    }
-
-    // A blank line may stand for a track, so skipping it could link plots that aren't neighbors.
-    if blank_line is some(blank) {
-      prove is_row(lines[start]) and not is_row(lines[blank - 1]) and not is_one_block(lines)
-      fail MapError.blank_line(blank)
-    }
-
+    line = at + 1
+    row = parse_line(lines[at], line, kind)
+    if row.is_empty() { break }
     if row.size > max_width { fail MapError.too_wide(line, row.size) }
     if rows.first() is some(first) and row.size != first.size {
       fail MapError.uneven(line, row.size, first.size)
@@ -175,7 +156,52 @@ pub fn parse(map: Str, kind: MapKind) -> Grid {
     rows.push(row)
   }
 
-  first = rows.first() else fail MapError.no_plots
-  if spacing.find_uneven(lines) is some(index) { fail MapError.uneven_spacing(index + 1) }
-  Grid { start, width: first.size, rows }
+  rows
+}
+
+// A blank line may stand for a track, so skipping it could link plots that aren't neighbors.
+fn check_below_rows(lines: [Str], end: Size, kind: MapKind) {
+  proved require end <= lines.size and ends_block(end, lines)
+  claim if succeeds {
+    every at in end..lines.size { not is_row(lines[at]) and is_clean(lines[at], kind) }
+  }
+
+  claim if fails error {
+    is_true_of(error, lines, kind) and not is_well_formed(lines, kind)
+  }
+
+  for at in end..lines.size {
+    if not parse_line(lines[at], at + 1, kind).is_empty() { fail MapError.blank_line(end + 1) }
+  }
+}
+
+// The lines are a margin, then one for each of the grid's rows, and then blank ones.
+pub spec fn Grid.is_placed_on(self, lines: [Str]) -> Bool {
+  end = @start + @rows.size
+  end <= lines.size
+    and is_margin(lines[..@start])
+    and (every at, row in @rows { row == marks_on(lines[@start + at]) })
+    and every at in end..lines.size { not is_row(lines[at]) }
+}
+
+// Reads a map that has a line for each row, and a mark for each plot.
+pub fn parse(map: Str, kind: MapKind) -> Grid {
+  claim succeeds == is_well_formed(map.lines(), kind)
+  claim if succeeds {
+    result.rows == rows_on(map.lines()) and result.is_placed_on(map.lines())
+  }
+
+  claim if fails error { is_true_of(error, map.lines(), kind) }
+
+  lines = map.lines()
+  start = lines.find_where(has_marks) else fail MapError.no_plots
+  check_above_rows(lines, start, kind)
+  prove every at in 0..start { is_clean(lines[at], kind) }
+  rows = parse_rows(lines, start, kind)
+  check_below_rows(lines, start + rows.size, kind)
+  prove every at in 0..lines.size { is_clean(lines[at], kind) }
+  if spacing.find_uneven(lines) is some(at) { fail MapError.uneven_spacing(at + 1) }
+  grid = Grid { start, width: rows[0].size, rows }
+  proof rows_down_to(lines.size, grid, lines)
+  grid
 }

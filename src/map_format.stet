@@ -40,6 +40,11 @@ pub spec fn plots_on(lines: [Str]) -> [List<Plot>] {
 
 pub spec fn has_tab(line: Str) -> Bool { line.bytes.has('\t') }
 
+// These lines may be passed over above a map, since none is a row, even an empty one.
+pub spec fn is_margin(lines: [Str]) -> Bool {
+  every line in lines { not is_row(line) and not has_tab(line) }
+}
+
 // The line has a tab, and is above the first row.
 pub spec fn is_empty_row(lines: [Str], at: Int) -> Bool {
   0 <= at < lines.size and has_tab(lines[at]) and every above in 0..=at { not is_row(lines[above]) }

@@ -59,6 +59,7 @@ pub fn add(take surveyed: Field, map: Str) -> Field {
   for row, marks in letters.rows {
     for column, mark in marks {
       if mark == '?' and surveyed.rows[row][column] != :unobserved {
+        proof grid.rows_down_to(letters.start + row, letters, map.lines())
         fail ZoneError.observed_without_zone(letters.start + row + 1, column + 1)
       }
     }
