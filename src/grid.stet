@@ -2,8 +2,8 @@
 import ./field { Plot, Width, max_width }
 import ./map_format {
   ends_empty_cell, has_empty_cell, has_only_marks, has_stray, has_tab, is_allowed,
-  is_cell_blank_before, is_empty_row, is_margin, is_one_block, is_row, is_true_of, is_well_formed,
-  marks_of, marks_on, rows_on, sheet_rows_in,
+  is_cell_blank_before, is_empty_row, is_first_fault, is_margin, is_one_block, is_row, is_true_of,
+  is_well_formed, marks_of, marks_on, rank_of, rows_on, sheet_rows_in,
 }
 import ./spacing
 
@@ -112,6 +112,11 @@ fn has_marks(text: Str) -> Bool {
 
 // Returns a line's marks, unless it has a fault that can be seen without the other lines.
 fn parse_line(text: Str, line: Int, kind: MapKind) -> List<Char> {
+  claim succeeds == is_clean(text, kind)
+  claim if succeeds { result == marks_on(text) }
+  claim if fails error { is_row(text) and is_first_fault_in(error, text, line, kind) }
+
+  proof blank_line_is_clean(text, kind)
   marks = parse_marks(text, line, kind)
   if skips_a_cell(text) { fail MapError.empty_cell(line) }
   marks
@@ -119,7 +124,10 @@ fn parse_line(text: Str, line: Int, kind: MapKind) -> List<Char> {
 
 // A blank line with a tab is a spreadsheet's row, so skipping it would renumber those below.
 fn check_above_rows(lines: [Str], start: Size, kind: MapKind) {
-  require start < lines.size
+  proved require start < lines.size and is_row(lines[start])
+  proved require every at in 0..start { not is_row(lines[at]) }
+  claim succeeds == is_margin(lines[..start])
+  claim if fails error { is_refusal_of(error, lines, kind) }
 
   at = lines[..start].find_where(text => text.has('\t')) else return
 
@@ -137,14 +145,14 @@ fn parse_rows(lines: [Str], start: Size, kind: MapKind) -> List<List<Char>> {
       and ends_block(start + result.size, lines)
   }
 
-  claim if fails error {
-    is_true_of(error, lines, kind) and not is_well_formed(lines, kind)
-  }
+  claim if fails error { is_refusal_of(error, lines, kind) }
 
   var rows = List<List<Char>>()
   for at in start..lines.size {
     invariant start + rows.size == at and are_rows_from(start, rows, lines, kind)
 
+    // This step spares the prover a long search.
+    prove has_no_fault_above(at, lines, kind)
     line = at + 1
     row = parse_line(lines[at], line, kind)
     if row.is_empty() { break }
@@ -161,14 +169,12 @@ fn parse_rows(lines: [Str], start: Size, kind: MapKind) -> List<List<Char>> {
 
 // A blank line may stand for a track, so skipping it could link plots that aren't neighbors.
 fn check_below_rows(lines: [Str], end: Size, kind: MapKind) {
-  proved require end <= lines.size and ends_block(end, lines)
+  proved require ends_block(end, lines) and has_no_fault_above(end, lines, kind)
   claim if succeeds {
     every at in end..lines.size { not is_row(lines[at]) and is_clean(lines[at], kind) }
   }
 
-  claim if fails error {
-    is_true_of(error, lines, kind) and not is_well_formed(lines, kind)
-  }
+  claim if fails error { is_refusal_of(error, lines, kind) }
 
   for at in end..lines.size {
     if not parse_line(lines[at], at + 1, kind).is_empty() { fail MapError.blank_line(end + 1) }
@@ -184,14 +190,15 @@ pub spec fn Grid.is_placed_on(self, lines: [Str]) -> Bool {
     and every at in end..lines.size { not is_row(lines[at]) }
 }
 
-// Reads a map that has a line for each row, and a mark for each plot.
+// Reads a map that has a line for each row, and a mark for each plot. If it has several faults, the
+// first that's met in going down its rows is named. `map_format.rank_of` gives the exact order.
 pub fn parse(map: Str, kind: MapKind) -> Grid {
   claim succeeds == is_well_formed(map.lines(), kind)
   claim if succeeds {
     result.rows == rows_on(map.lines()) and result.is_placed_on(map.lines())
   }
 
-  claim if fails error { is_true_of(error, map.lines(), kind) }
+  claim if fails error { is_first_fault(error, map.lines(), kind) }
 
   lines = map.lines()
   start = lines.find_where(has_marks) else fail MapError.no_plots
@@ -204,4 +211,16 @@ pub fn parse(map: Str, kind: MapKind) -> Grid {
   grid = Grid { start, width: rows[0].size, rows }
   proof rows_down_to(lines.size, grid, lines)
   grid
+}
+
+// Each row has the number that it had in the spreadsheet, so that the right ones are skipped.
+pub proof fn rows_keep_their_numbers(grid: Grid, lines: [Str]) {
+  require grid.is_placed_on(lines)
+  claim every at, line in lines {
+    if is_row(line) {
+      grid.rows.get(sheet_rows_in(lines[..at])) is some(row) and row == marks_on(line)
+    }
+  } by {
+    rows_down_to(at, grid, lines)
+  }
 }

@@ -148,7 +148,7 @@ pub spec fn is_true_of(error: MapError, lines: [Str], kind: MapKind) -> Bool {
     :empty_cell(line) => lines.get(line - 1) is some(text) and has_empty_cell(text)
     :too_wide(line, plots) => lines.get(line - 1) is some(text) and marks_on(text).size == plots > 8
     :uneven(line, plots, width) => lines.get(line - 1) is some(text)
-      and marks_on(text).size == plots
+      and marks_on(text).size == plots > 0
       and rows_on(lines).first() is some(first)
       and first.size == width
       and plots != width
@@ -162,6 +162,43 @@ pub spec fn is_true_of(error: MapError, lines: [Str], kind: MapKind) -> Bool {
       and is_evenly_spaced(lines[..line - 1])
       and not is_evenly_spaced(lines[..line])
       and not has_empty_cell(lines[line - 1])
+  }
+}
+
+// The number of the first line that has a row, from this one down, or one past the last line.
+pub spec fn next_row(lines: [Str], line: Int) -> Int {
+  claim result >= line and (result > lines.size or line < 1 or is_row(lines[result - 1]))
+  claim every at in 0..lines.size {
+    if 1 <= line <= at + 1 < result { not is_row(lines[at]) }
+  }
+
+  decreases lines.size - line
+
+  if lines.get(line - 1) is some(text) and not is_row(text) {
+    next_row(lines, line + 1)
+  } else {
+    line
+  }
+}
+
+// Faults are met row by row, and within a row in this order. One on a blank line is met at the row
+// below it, and those of the whole map come last.
+pub spec fn rank_of(error: MapError, lines: [Str]) -> (Int, Int) {
+  match error {
+    :unknown_mark(line, _) => (next_row(lines, line), 1)
+    :empty_row(line) => (next_row(lines, line), 2)
+    :empty_cell(line) => (next_row(lines, line), 3)
+    :blank_line(line) => (next_row(lines, line), 4)
+    :too_wide(line, _) => (next_row(lines, line), 5)
+    :uneven(line, _, _) => (next_row(lines, line), 6)
+    :no_plots | :uneven_spacing(_) => (lines.size + 1, 0)
+  }
+}
+
+// The map has this fault, and none that's met before it.
+pub spec fn is_first_fault(error: MapError, lines: [Str], kind: MapKind) -> Bool {
+  is_true_of(error, lines, kind) and every other: MapError {
+    if is_true_of(other, lines, kind) { rank_of(error, lines) <= rank_of(other, lines) }
   }
 }
 
@@ -192,7 +229,7 @@ pub spec fn has_size<T: Exact>(rows: [List<T>], size: (Int, Int)) -> Bool {
 // The zone map really has this fault. Lines and columns are numbered from 1.
 pub spec fn is_true_of_zones(error: ZoneError, lines: [Str], plots: [List<Plot>]) -> Bool {
   match error {
-    :malformed(fault) => is_true_of(fault, lines, :zones)
+    :malformed(fault) => is_first_fault(fault, lines, :zones)
     :wrong_size(zoned, surveyed) =>
       has_size(rows_on(lines), zoned) and has_size(plots, surveyed) and zoned != surveyed
     :observed_without_zone(line, column) => lines.get(line - 1) is some(text)

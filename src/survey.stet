@@ -1,7 +1,7 @@
 // Reads the map of a survey as a field.
 import ./field { Field, Plot }
 import ./grid
-import ./map_format { is_true_of, is_well_formed, plot_of, plots_on }
+import ./map_format { is_first_fault, is_well_formed, plot_of, plots_on }
 
 fn plot_marked(mark: Char) -> Plot {
   claim result == plot_of(mark)
@@ -15,7 +15,7 @@ pub fn parse(map: Str) -> Field {
     result.rows == plots_on(map.lines()) and result.zones is none and result.skipped is none
   }
 
-  claim if fails error { is_true_of(error, map.lines(), :survey) }
+  claim if fails error { is_first_fault(error, map.lines(), :survey) }
 
   marks = grid.parse(map, :survey)
   Field { width: marks.width, rows: marks.rows.map(row => row.map(mark => plot_marked(mark))) }

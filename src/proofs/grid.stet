@@ -6,6 +6,18 @@ spec fn is_clean(line: Str, kind: MapKind) -> Bool {
   has_only_marks(line, kind) and not has_empty_cell(line)
 }
 
+spec fn is_first_fault_in(error: MapError, text: Str, line: Int, kind: MapKind) -> Bool {
+  match error {
+    :unknown_mark(named, mark) => named == line and has_stray(text, mark, kind)
+    :empty_cell(named) => named == line and has_only_marks(text, kind) and has_empty_cell(text)
+    else => false
+  }
+}
+
+spec fn is_refusal_of(error: MapError, lines: [Str], kind: MapKind) -> Bool {
+  not is_well_formed(lines, kind) and is_first_fault(error, lines, kind)
+}
+
 // The rows are well formed and of one width, and are written on the lines from `start` on.
 spec fn are_rows_from(start: Int, rows: [List<Char>], lines: [Str], kind: MapKind) -> Bool {
   0 <= start and start + rows.size <= lines.size and every at in start..start + rows.size {
@@ -21,6 +33,13 @@ spec fn ends_block(end: Int, lines: [Str]) -> Bool {
   0 < end <= lines.size and is_row(lines[end - 1]) and (end == lines.size or not is_row(lines[end]))
 }
 
+spec fn has_no_fault_above(end: Int, lines: [Str], kind: MapKind) -> Bool {
+  every error: MapError {
+    if is_true_of(error, lines, kind) { rank_of(error, lines).0 > end }
+  }
+}
+
+// Each line from `start` on adds one row, until the grid's are used up.
 pub proof fn rows_down_to(end: Int, grid: Grid, lines: [Str]) {
   spec passed = min(max(end - grid.start, 0), grid.rows.size)
 
@@ -32,14 +51,21 @@ pub proof fn rows_down_to(end: Int, grid: Grid, lines: [Str]) {
   if end > 0 { rows_down_to(end - 1, grid, lines) }
 }
 
-// Each row has the number that it had in the spreadsheet, so that the right ones are skipped.
-pub proof fn rows_keep_their_numbers(grid: Grid, lines: [Str]) {
-  require grid.is_placed_on(lines)
-  claim every at, line in lines {
-    if is_row(line) {
-      grid.rows.get(sheet_rows_in(lines[..at])) is some(row) and row == marks_on(line)
-    }
-  } by {
-    rows_down_to(at, grid, lines)
+proof fn blank_line_has_blank_bytes(line: Str) {
+  require not is_row(line)
+  claim every byte in line.bytes { byte is ' ' | '\t' }
+  decreases line.size
+
+  if line.size > 0 {
+    prove line.chars.remaining().size > 0 and line.chars.remaining()[0] is ' ' | '\t'
+    prove line[0] is ' ' | '\t'
+    prove line.chars.remaining()[1..] == line[1..].chars.remaining()
+    blank_line_has_blank_bytes(line[1..])
   }
+}
+
+proof fn blank_line_is_clean(line: Str, kind: MapKind) {
+  claim is_row(line) or is_clean(line, kind)
+
+  if not is_row(line) { blank_line_has_blank_bytes(line) }
 }
