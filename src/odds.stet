@@ -5,7 +5,7 @@ import ./placements {
   by_zone, choose, observed_in, stressed_in, choose_in_each, has_zones, in_zone, keeps, markings,
   observed_by_zone, pairs_in, with_at_least, with_pairs,
 }
-import ./strip { Direction }
+import ./strip { Direction, Strip }
 import ./sweep { count_at }
 import ./threshold { Threshold }
 
@@ -42,7 +42,7 @@ spec fn shows_clustering(plots: [Plot], zones: [Int], threshold: Threshold) -> B
 }
 
 pub fn of(field: Field, direction: Direction, threshold: Threshold) -> Odds {
-  spec surveyed = strip.laid_out(strip.lines_of(field, direction))
+  spec surveyed = strip.plots_laid_out(field, direction)
   spec zoned = strip.zones_laid_out(field, direction)
   spec placed = field.by_zone(:stressed)
   claim result.pairs == strip.grid_pairs(field, direction)
@@ -64,8 +64,7 @@ pub fn of(field: Field, direction: Direction, threshold: Threshold) -> Odds {
   // Nobody is told of patches where no two stressed plots touch.
   claim if result.is_clustered { result.pairs > 0 }
 
-  plots = strip.of(field, direction)
-  zones = strip.zones_of(field, direction)
+  Strip { plots, zones } = strip.of(field, direction)
   quotas = field.count_by_zone(:stressed)
   pairs = strip.count_pairs(plots)
   counts = sweep.count_placements(plots, zones, quotas)
@@ -103,7 +102,7 @@ pub proof fn false_alarms_are_rare(
 // If the observed plots all share a zone, as they do without a zone map, then every placement of
 // the stressed plots on the observed ones is counted. So a single zone gives the same odds as none.
 pub proof fn one_zone_rules_nothing_out(field: Field, direction: Direction, zone: Int, pairs: Int) {
-  spec surveyed = strip.laid_out(strip.lines_of(field, direction))
+  spec surveyed = strip.plots_laid_out(field, direction)
   spec zoned = strip.zones_laid_out(field, direction)
   spec quotas = field.by_zone(:stressed)
   spec placed = field.rows.sum(row => stressed_in(row))

@@ -2,16 +2,12 @@
 // the direction that its line names, and never from the odds that the program worked out.
 import ./chance
 import ./drawing
-import ./field { Field, Plot }
+import ./field { Field }
 import ./placements { choose_in_each, with_at_least, with_pairs }
-import ./strip { Direction, grid_pairs, zones_laid_out }
+import ./strip { Direction, grid_pairs, plots_laid_out, zones_laid_out }
 import ./threshold { Threshold }
 
 // ## The numbers
-
-spec fn plots_of(field: Field, direction: Direction) -> [Plot] {
-  strip.laid_out(strip.lines_of(field, direction))
-}
 
 spec fn placed(field: Field) -> [Int] { field.by_zone(:stressed) }
 
@@ -20,12 +16,17 @@ pub spec fn all_placements(field: Field) -> Int {
 }
 
 pub spec fn making(field: Field, direction: Direction, pairs: Int) -> Int {
-  with_pairs(plots_of(field, direction), zones_laid_out(field, direction), placed(field), pairs)
+  with_pairs(
+    plots_laid_out(field, direction),
+    zones_laid_out(field, direction),
+    placed(field),
+    pairs,
+  )
 }
 
 pub spec fn as_clustered(field: Field, direction: Direction) -> Int {
   with_at_least(
-    plots_of(field, direction),
+    plots_laid_out(field, direction),
     zones_laid_out(field, direction),
     placed(field),
     grid_pairs(field, direction),

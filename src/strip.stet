@@ -10,6 +10,9 @@ part proofs/strip
 
 pub type Direction = along | across
 
+// Each plot has its zone at the same index.
+pub data Strip { plots: List<Plot> = [], zones: List<Zone> = [] }
+
 spec fn pairs_with_left(field: Field, row: Int, column: Int) -> Bool {
   field.is_stressed(row, column) and field.is_stressed(row, column - 1)
 }
@@ -52,7 +55,7 @@ spec fn zones_down(field: Field, column: Int) -> [Int] {
   range_list(0, field.rows.size).map(row => field.zone_of(row, column))
 }
 
-pub spec fn lines_of(field: Field, direction: Direction) -> [List<Plot>] {
+spec fn lines_of(field: Field, direction: Direction) -> [List<Plot>] {
   match direction {
     :along => field.rows
     :across =>
@@ -65,7 +68,11 @@ spec fn with_gaps<T: Exact>(lines: [List<T>], gap: T) -> [T] {
   with_gaps(lines[..lines.size - 1], gap) + last + [gap]
 }
 
-pub spec fn laid_out(lines: [List<Plot>]) -> [Plot] { with_gaps(lines, :unobserved) }
+spec fn laid_out(lines: [List<Plot>]) -> [Plot] { with_gaps(lines, :unobserved) }
+
+pub spec fn plots_laid_out(field: Field, direction: Direction) -> [Plot] {
+  laid_out(lines_of(field, direction))
+}
 
 spec fn zone_lines(field: Field, direction: Direction) -> [List<Int>] {
   rows = range_list(0, field.rows.size)
@@ -80,95 +87,72 @@ pub spec fn zones_laid_out(field: Field, direction: Direction) -> [Int] {
   with_gaps(zone_lines(field, direction), no_zone)
 }
 
-// Puts an unobserved plot where rows were skipped, so that those on either side aren't linked.
-fn column_at(field: Field, column: Size) -> List<Plot> {
+fn Strip.add_plot(edit self, field: Field, row: Size, column: Size) {
+  require row < field.rows.size, column < field.width
+
+  @plots.push(field.rows[row][column])
+  @zones.push(field.zone_at(row, column))
+}
+
+// A break is an unobserved plot, so the plots on either side of it aren't linked.
+fn Strip.add_break(edit self) {
+  @plots.push(:unobserved)
+  @zones.push(no_zone)
+}
+
+fn Strip.add_row(edit self, field: Field, row: Size) {
+  require row < field.rows.size
+  claim @plots == old @plots + lines_of(field, :along)[row]
+  claim @zones == old @zones + zone_lines(field, :along)[row]
+
+  for column in 0..field.width { @add_plot(field, row, column) }
+}
+
+fn Strip.add_column(edit self, field: Field, column: Size) {
   require column < field.width
-  claim result == broken(plots_down(field, column), field, :unobserved)
+  claim @plots == old @plots + lines_of(field, :across)[column]
+  claim @zones == old @zones + zone_lines(field, :across)[column]
 
-  var line = List<Plot>()
-  for row, plots in field.rows {
-    if field.follows_gap(row) { line.push(:unobserved) }
-    line.push(plots[column])
+  for row in 0..field.rows.size {
+    invariant @plots == old @plots + broken(plots_down(field, column)[..row], field, :unobserved)
+    invariant @zones == old @zones + broken<Int>(zones_down(field, column)[..row], field, no_zone)
+
+    if field.follows_gap(row) { @add_break() }
+    @add_plot(field, row, column)
   }
-
-  line
 }
 
-fn columns(field: Field) -> List<List<Plot>> {
-  claim result == lines_of(field, :across)
-
-  List.filled_by(field.width, at => column_at(field, at))
-}
-
-// Puts an unobserved plot after each line, so that its end isn't linked to the next one's start.
-fn joined(lines: [List<Plot>]) -> List<Plot> {
-  claim result == laid_out(lines)
-
-  var strip = List<Plot>()
-  for line in lines {
-    strip.extend(line)
-    strip.push(:unobserved)
-  }
-
-  strip
-}
-
-pub fn of(field: Field, direction: Direction) -> List<Plot> {
-  claim result == laid_out(lines_of(field, direction))
+// Lays the rows, or else the columns, end to end, with a break after each.
+pub fn of(field: Field, direction: Direction) -> Strip {
+  claim result.plots == plots_laid_out(field, direction)
+  claim result.zones == zones_laid_out(field, direction) and result.zones.size == result.plots.size
 
   // The strip has the field's plots, and no pair is lost or made up.
-  claim stressed_in(result) == field.rows.sum(row => stressed_in(row))
-  claim observed_in(result) == field.rows.sum(row => observed_in(row))
-  claim pairs_in(result) == grid_pairs(field, direction)
-
-  proof laying_out_keeps_totals(lines_of(field, direction))
-  proof columns_have_the_same_plots(field)
-  proof lines_have_the_grid_pairs(field, direction)
-  match direction {
-    :along => joined(field.rows)
-    :across => joined(columns(field))
-  }
-}
-
-// Returns the zone of each plot on the field's strip.
-pub fn zones_of(field: Field, direction: Direction) -> List<Zone> {
-  spec plots = laid_out(lines_of(field, direction))
-  claim result == zones_laid_out(field, direction) and result.size == plots.size
+  claim stressed_in(result.plots) == field.rows.sum(row => stressed_in(row))
+  claim observed_in(result.plots) == field.rows.sum(row => observed_in(row))
+  claim pairs_in(result.plots) == grid_pairs(field, direction)
 
   // Each zone has the plots that it has on the grid.
-  claim by_zone(plots, result, :stressed) == field.by_zone(:stressed)
-  claim observed_by_zone(plots, result) == field.observed_by_zone()
+  claim by_zone(result.plots, result.zones, :stressed) == field.by_zone(:stressed)
+  claim observed_by_zone(result.plots, result.zones) == field.observed_by_zone()
 
-  proof zones_have_their_grid_plots(field, direction)
-  spec listed = zone_lines(field, direction)
-  is_along = direction == :along
-  (lines, length) = if is_along {
-    (field.rows.size, field.width)
-  } else {
-    (field.width, field.rows.size)
-  }
+  line_count = if direction == :along { field.rows.size } else { field.width }
+  var strip = Strip {}
+  for line in 0..line_count {
+    invariant strip.plots == laid_out(lines_of(field, direction)[..line])
+    invariant strip.zones == with_gaps(zone_lines(field, direction)[..line], no_zone)
 
-  var zones = List<Zone>()
-  for line in 0..lines {
-    invariant zones == with_gaps(listed[..line], no_zone)
-
-    for at in 0..length {
-      invariant zones
-        == with_gaps(listed[..line], no_zone)
-          + if is_along {
-            listed[line][..at]
-          } else {
-            broken(zones_down(field, line)[..at], field, no_zone)
-          }
-
-      if not is_along and field.follows_gap(at) { zones.push(no_zone) }
-      zones.push(if is_along { field.zone_at(line, at) } else { field.zone_at(at, line) })
+    match direction {
+      :along => strip.add_row(field, line)
+      :across => strip.add_column(field, line)
     }
 
-    zones.push(no_zone)
+    strip.add_break()
   }
 
-  zones
+  proof has_the_grid_plots(field, direction)
+  proof has_the_grid_pairs(field, direction)
+  strip
 }
 
 // The other field differs at most in which of the observed plots are stressed.
@@ -187,8 +171,8 @@ pub proof fn placements_are_counted_as_on_the_grid(
   other: Field,
   direction: Direction,
 ) {
-  spec surveyed = laid_out(lines_of(field, direction))
-  spec placed = laid_out(lines_of(other, direction))
+  spec surveyed = plots_laid_out(field, direction)
+  spec placed = plots_laid_out(other, direction)
 
   require is_placement_on(other, field)
 
@@ -208,9 +192,8 @@ pub proof fn placements_are_counted_as_on_the_grid(
   lines_keep_their_gaps(field, other, direction)
   laying_out_keeps_places(lines_of(other, direction), lines_of(field, direction))
   placements.each_marking_is_listed_once(surveyed, placed)
-  laying_out_keeps_totals(lines_of(other, direction))
-  columns_have_the_same_plots(other)
-  lines_have_the_grid_pairs(other, direction)
+  has_the_grid_plots(other, direction)
+  has_the_grid_pairs(other, direction)
 }
 
 pub proof fn zones_never_change_the_pairs(field: Field, other: Field, direction: Direction) {

@@ -6,7 +6,7 @@ import ./zones
 // Returns the map's pairs along rows, and then across them.
 fn pairs(map: Str) -> (Int, Int) {
   surveyed = survey.parse(map)
-  (count_pairs(of(surveyed, :along)), count_pairs(of(surveyed, :across)))
+  (count_pairs(of(surveyed, :along).plots), count_pairs(of(surveyed, :across).plots))
 }
 
 test "the two directions are counted apart" {
@@ -24,16 +24,16 @@ test "diagonals, and the end of one line with the start of the next, aren't neig
 
 test "each plot's zone is laid out with it" {
   zoned = zones.add(survey.parse("#.?\n.#."), "AB?\nCDE")
-  expect zones_of(zoned, :along) == [1, 2, 0, 0, 3, 4, 5, 0]
-  expect zones_of(zoned, :across) == [1, 3, 0, 2, 4, 0, 0, 5, 0]
-  expect zones_of(survey.parse("#.?\n.#."), :along) == List.filled(8, no_zone)
+  expect of(zoned, :along).zones == [1, 2, 0, 0, 3, 4, 5, 0]
+  expect of(zoned, :across).zones == [1, 3, 0, 2, 4, 0, 0, 5, 0]
+  expect of(survey.parse("#.?\n.#."), :along).zones == List.filled(8, no_zone)
 }
 
 test "the rows on either side of skipped ones aren't neighbors" {
   list = RowList.read("2-3") else panic("the list is valid")
   rest = skipping.drop_rows(zones.add(survey.parse("##\n".repeat(5)), "AB\nHH\nHH\nCD\nEF"), list)
-  expect count_pairs(of(rest, :along)) == 3
-  expect count_pairs(of(rest, :across)) == 2
-  expect zones_of(rest, :along) == [1, 2, 0, 3, 4, 0, 5, 6, 0]
-  expect zones_of(rest, :across) == [1, 0, 3, 5, 0, 2, 0, 4, 6, 0]
+  expect count_pairs(of(rest, :along).plots) == 3
+  expect count_pairs(of(rest, :across).plots) == 2
+  expect of(rest, :along).zones == [1, 2, 0, 3, 4, 0, 5, 6, 0]
+  expect of(rest, :across).zones == [1, 0, 3, 5, 0, 2, 0, 4, 6, 0]
 }

@@ -5,8 +5,8 @@ import ./survey
 import ./zones
 
 fn swept(surveyed: field.Field, direction: strip.Direction) -> List<Nat> {
-  quotas = surveyed.count_by_zone(:stressed)
-  count_placements(strip.of(surveyed, direction), strip.zones_of(surveyed, direction), quotas)
+  laid_out = strip.of(surveyed, direction)
+  count_placements(laid_out.plots, laid_out.zones, surveyed.count_by_zone(:stressed))
 }
 
 fn counts(map: Str, direction: strip.Direction) -> List<Text> {

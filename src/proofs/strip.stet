@@ -99,6 +99,13 @@ proof fn lines_have_the_grid_pairs(field: Field, direction: Direction) {
   }
 }
 
+proof fn has_the_grid_pairs(field: Field, direction: Direction) {
+  claim pairs_in(plots_laid_out(field, direction)) == grid_pairs(field, direction)
+
+  laying_out_keeps_totals(lines_of(field, direction))
+  lines_have_the_grid_pairs(field, direction)
+}
+
 spec fn have_same_gaps(first: [List<Plot>], second: [List<Plot>]) -> Bool {
   first.size == second.size and every at in 0..first.size { has_same_gaps(first[at], second[at]) }
 }
@@ -263,14 +270,12 @@ spec fn number_in_column(field: Field, column: Int, zone: Int, kind: Plot) -> In
 }
 
 proof fn zone_has_its_grid_plots(field: Field, direction: Direction, zone: Int, kind: Plot) {
-  spec lines = lines_of(field, direction)
-
   require kind != :unobserved
-
-  claim zones_laid_out(field, direction).size == laid_out(lines).size
-  claim in_zone(laid_out(lines), zones_laid_out(field, direction), zone, kind)
+  claim zones_laid_out(field, direction).size == plots_laid_out(field, direction).size
+  claim in_zone(plots_laid_out(field, direction), zones_laid_out(field, direction), zone, kind)
     == field.number_in(zone, kind)
 
+  lines = lines_of(field, direction)
   zones = zone_lines(field, direction)
   if direction == :along {
     prove every row in 0..lines.size {
@@ -307,7 +312,7 @@ proof fn zone_has_its_grid_plots(field: Field, direction: Direction, zone: Int, 
 }
 
 proof fn zones_have_their_grid_plots(field: Field, direction: Direction) {
-  spec plots = laid_out(lines_of(field, direction))
+  spec plots = plots_laid_out(field, direction)
   spec zones = zones_laid_out(field, direction)
   claim zones.size == plots.size
   claim by_zone(plots, zones, :stressed) == field.by_zone(:stressed)
@@ -324,11 +329,11 @@ proof fn zones_have_their_grid_plots(field: Field, direction: Direction) {
 }
 
 pub proof fn has_the_grid_plots(field: Field, direction: Direction) {
-  spec plots = laid_out(lines_of(field, direction))
+  spec plots = plots_laid_out(field, direction)
   spec zones = zones_laid_out(field, direction)
   claim stressed_in(plots) == field.rows.sum(row => stressed_in(row))
   claim observed_in(plots) == field.rows.sum(row => observed_in(row))
-  claim has_zones(plots, zones)
+  claim has_zones(plots, zones) and zones.size == plots.size
   claim by_zone(plots, zones, :stressed) == field.by_zone(:stressed)
   claim observed_by_zone(plots, zones) == field.observed_by_zone()
 
