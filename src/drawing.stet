@@ -111,7 +111,7 @@ fn links_above(field: Field, row: Size) -> Text {
   require 0 < row < field.rows.size
   claim is_picture_line(result, field, 2 * row - 1)
 
-  if field.follows_gap(row) { return " ".repeat(2 * field.width - 1) }
+  if field.follows_skipped_rows(row) { return " ".repeat(2 * field.width - 1) }
   var line = ""
   for at, plot in field.rows[row] {
     invariant line.size == max(2 * at - 1, 0)
@@ -142,10 +142,10 @@ fn margin(field: Field, at: Size) -> Text {
   spec width = label_width(field)
   claim result == label_of(field, at).pad_start(width, ' ') + "  " and result.size == width + 2
 
-  last = field.number_at(field.rows.size - 1)
+  last = field.row_number_at(field.rows.size - 1)
   number_width = "{last}".size
   if at % 2 == 0 { return " ".repeat(number_width + 2) }
-  number = "{field.number_at(at / 2)}".pad_start(number_width)
+  number = "{field.row_number_at(at / 2)}".pad_start(number_width)
   proof smaller_is_no_longer(field.row_number(at / 2), last)
   prove number.size == number_width
   "{number}  "

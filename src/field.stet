@@ -34,7 +34,7 @@ pub data Field {
     if skipped is some(some_rows) { some_rows.kept.size == rows.size }
 
 // Returns the number that a row has on the whole map, counted from 1.
-pub fn Field.number_at(self, row: Size) -> Size {
+pub fn Field.row_number_at(self, row: Size) -> Size {
   require row < @rows.size
   claim result == @row_number(row)
 
@@ -46,25 +46,25 @@ pub spec fn Field.row_number(self, row: Int) -> Int {
 }
 
 // Skipped rows lie between this row and the one before it, so their plots aren't neighbors.
-pub fn Field.follows_gap(self, row: Size) -> Bool {
+pub fn Field.follows_skipped_rows(self, row: Size) -> Bool {
   require row < @rows.size
-  claim result == @has_gap_above(row)
+  claim result == @has_skipped_above(row)
 
-  row > 0 and @number_at(row) != @number_at(row - 1) + 1
+  row > 0 and @row_number_at(row) != @row_number_at(row - 1) + 1
 }
 
-pub spec fn Field.has_gap_above(self, row: Int) -> Bool {
+pub spec fn Field.has_skipped_above(self, row: Int) -> Bool {
   0 < row < @rows.size and @row_number(row) != @row_number(row - 1) + 1
 }
 
 // Returns how many of the field's plots are of this kind.
 pub fn Field.count(self, kind: Plot) -> Int {
-  claim result == @number_of(kind)
+  claim result == @count_in_field(kind)
 
   @rows.sum(row => row.count(plot => plot == kind))
 }
 
-pub spec fn Field.number_of(self, kind: Plot) -> Int { @rows.sum(row => row.count_of(kind)) }
+pub spec fn Field.count_in_field(self, kind: Plot) -> Int { @rows.sum(row => row.count_of(kind)) }
 
 pub fn Field.zone_at(self, row: Size, column: Size) -> Zone {
   require row < @rows.size, column < @width
@@ -88,13 +88,13 @@ pub fn Field.count_by_zone(self, kind: Plot) -> List<Size> {
   var counts = List.filled(zone_count, Size(0))
   for row, plots in @rows {
     invariant counts.size == zone_count and every zone in 0..zone_count {
-      counts[zone] == range_list(0, row).sum(above => @number_in_row(above, zone, kind))
+      counts[zone] == range_list(0, row).sum(above => @count_in_row(above, zone, kind))
     }
 
     for column, plot in plots {
       invariant counts.size == zone_count and every zone in 0..zone_count {
         counts[zone]
-          == range_list(0, row).sum(above => @number_in_row(above, zone, kind))
+          == range_list(0, row).sum(above => @count_in_row(above, zone, kind))
             + range_list(0, column).count(left => @has_at(row, left, zone, kind))
       }
 
@@ -112,20 +112,21 @@ pub spec fn Field.has_at(self, row: Int, column: Int, zone: Int, kind: Plot) -> 
     and @zone_of(row, column) == zone
 }
 
-pub spec fn Field.number_in_row(self, row: Int, zone: Int, kind: Plot) -> Int {
+pub spec fn Field.count_in_row(self, row: Int, zone: Int, kind: Plot) -> Int {
   range_list(0, @width).count(column => @has_at(row, column, zone, kind))
 }
 
-pub spec fn Field.number_in(self, zone: Int, kind: Plot) -> Int {
-  range_list(0, @rows.size).sum(row => @number_in_row(row, zone, kind))
+pub spec fn Field.count_in_zone(self, zone: Int, kind: Plot) -> Int {
+  range_list(0, @rows.size).sum(row => @count_in_row(row, zone, kind))
 }
 
 pub spec fn Field.by_zone(self, kind: Plot) -> [Int] {
-  range_list(0, zone_count).map(zone => @number_in(zone, kind))
+  range_list(0, zone_count).map(zone => @count_in_zone(zone, kind))
 }
 
 pub spec fn Field.observed_by_zone(self) -> [Int] {
-  range_list(0, zone_count).map(zone => @number_in(zone, :healthy) + @number_in(zone, :stressed))
+  range_list(0, zone_count)
+    .map(zone => @count_in_zone(zone, :healthy) + @count_in_zone(zone, :stressed))
 }
 
 pub spec fn Field.is_stressed(self, row: Int, column: Int) -> Bool {

@@ -105,11 +105,11 @@ test "every short text is refused for an empty row just where a second reading f
   }
 }
 
-// Every way to write a row of this many plots, from a few indents, gaps and endings.
+// Every way to write a row of this many plots, from a few indents, dividers and endings.
 fn spellings(width: Int) -> List<Text> {
   var rows: List<Text> = ["#", " #", "  #"]
   for _ in 1..width {
-    rows = rows.flat_map(row => ["", " ", "  ", "\t", " \t  "].map(gap => "{row}{gap}."))
+    rows = rows.flat_map(row => ["", " ", "  ", "\t", " \t  "].map(blank => "{row}{blank}."))
   }
 
   rows.flat_map(row => ["", "  \t\t"].map(ending => "{row}{ending}"))

@@ -62,7 +62,7 @@ spec fn is_read_from(surveyed: Field, map: [u8], zone_map: [u8]?) -> Bool {
 }
 
 spec fn is_too_much(surveyed: Field) -> Bool {
-  surveyed.zones is not none and splits.number_of(surveyed.by_zone(:stressed)) > 20_000
+  surveyed.zones is not none and splits.count_for(surveyed.by_zone(:stressed)) > 20_000
 }
 
 // The field gets its report, unless it has zones that are too much to count.

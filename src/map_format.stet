@@ -12,7 +12,7 @@ pub spec fn is_allowed(mark: Char, kind: MapKind) -> Bool {
   }
 }
 
-pub spec fn plot_of(mark: Char) -> Plot {
+pub spec fn plot_of_mark(mark: Char) -> Plot {
   match mark {
     '.' => :healthy
     '#' => :stressed
@@ -35,7 +35,7 @@ pub spec fn rows_on(lines: [Str]) -> [List<Char>] {
 }
 
 pub spec fn plots_on(lines: [Str]) -> [List<Plot>] {
-  rows_on(lines).map(row => row.map(mark => plot_of(mark)))
+  rows_on(lines).map(row => row.map(mark => plot_of_mark(mark)))
 }
 
 pub spec fn has_tab(line: Str) -> Bool { line.bytes.has('\t') }
@@ -204,12 +204,12 @@ pub spec fn is_first_fault(error: MapError, lines: [Str], kind: MapKind) -> Bool
 
 // ## The zone map
 
-pub spec fn zone_of(mark: Char) -> Int {
+pub spec fn zone_of_mark(mark: Char) -> Int {
   if mark is 'A'..='Z' { Int(mark) - 64 } else { 0 }
 }
 
 pub spec fn zones_on(lines: [Str]) -> [List<Int>] {
-  rows_on(lines).map(row => row.map(mark => zone_of(mark)))
+  rows_on(lines).map(row => row.map(mark => zone_of_mark(mark)))
 }
 
 // The zone map has a mark for each plot and no more, and a letter for each observed one.

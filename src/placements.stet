@@ -104,14 +104,15 @@ pub proof fn markings_are_as_long(strip: [Plot]) {
 }
 
 // The marking has the strip's unobserved plots, and no others.
-pub spec fn has_same_gaps(marking: [Plot], strip: [Plot]) -> Bool {
+pub spec fn has_same_unobserved(marking: [Plot], strip: [Plot]) -> Bool {
   marking.size == strip.size
     and every at in 0..strip.size { (marking[at] == :unobserved) == (strip[at] == :unobserved) }
 }
 
 // No placement is missed or listed twice, and none makes an unobserved plot healthy or stressed.
 pub proof fn each_marking_is_listed_once(strip: [Plot], marking: [Plot]) {
-  claim markings(strip).count(listed => listed == marking) == Int(has_same_gaps(marking, strip))
+  claim markings(strip).count(listed => listed == marking)
+    == Int(has_same_unobserved(marking, strip))
 
   if strip.size > 0 {
     before = strip[..strip.size - 1]

@@ -70,14 +70,17 @@ spec fn by_kind(healthy: Int, stressed: Int, unobserved: Int) -> [u8] {
 }
 
 pub spec fn plots_line(field: Field) -> [u8] {
-  "Plots: "
-    + by_kind(field.number_of(:healthy), field.number_of(:stressed), field.number_of(:unobserved))
+  "Plots: " + by_kind(
+    field.count_in_field(:healthy),
+    field.count_in_field(:stressed),
+    field.count_in_field(:unobserved),
+  )
 }
 
 pub spec fn has_zone(field: Field, zone: Int) -> Bool {
-  field.number_in(zone, :healthy)
-      + field.number_in(zone, :stressed)
-      + field.number_in(zone, :unobserved)
+  field.count_in_zone(zone, :healthy)
+      + field.count_in_zone(zone, :stressed)
+      + field.count_in_zone(zone, :unobserved)
     > 0
 }
 
@@ -114,9 +117,9 @@ pub spec fn beside(left: [Text], right: [Text]) -> [u8] {
 
 pub spec fn zone_line(field: Field, zone: Int) -> [u8] {
   plots = by_kind(
-    field.number_in(zone, :healthy),
-    field.number_in(zone, :stressed),
-    field.number_in(zone, :unobserved),
+    field.count_in_zone(zone, :healthy),
+    field.count_in_zone(zone, :stressed),
+    field.count_in_zone(zone, :unobserved),
   )
   "Zone " + [drawing.letter_of(zone)] + ": " + plots
 }

@@ -82,7 +82,8 @@ pub RowList is Shown, FromText {
   }
 }
 
-fn row_number(row: Nat, height: Size) -> Size {
+// Returns the row as a Size, if a map of this height has it.
+fn within_height(row: Nat, height: Size) -> Size {
   claim succeeds == (row.value() <= height)
   claim if succeeds { result == row.value() }
   claim if fails error { error.row.value() == row.value() }
@@ -113,8 +114,8 @@ pub fn RowList.others(self, height: Size) -> List<Size> {
       }
     }
 
-    last = row_number(span.last, height)
-    first = row_number(span.first, height)
+    last = within_height(span.last, height)
+    first = within_height(span.first, height)
     last_from[first] = max(last_from[first], last)
   }
 

@@ -99,7 +99,7 @@ spec fn pairs_upward(whole: Field, list: RowList, row: Int, column: Int) -> Bool
     and not list.names(row - 1)
 }
 
-// No pair is made up by closing a gap, and none is lost unless one of its plots is skipped.
+// Dropping rows makes up no pair, and none is lost unless one of its plots is skipped.
 pub proof fn pairs_are_the_whole_maps(
   whole: Field,
   rest: Field,

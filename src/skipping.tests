@@ -13,9 +13,9 @@ test "the other rows keep their plots, zones and numbers" {
     == Field { ..expected, skipped: Skipped { list: "5,1,3", kept: [2, 4] } }
 }
 
-test "there's a gap only where skipped rows lay between two others" {
+test "a row follows skipped ones only where they lay between it and another" {
   rest = without(survey.parse(".\n".repeat(8)), "1,4-5,8")
-  expect List.filled_by(4, row => (rest.number_at(row), rest.follows_gap(row)))
+  expect List.filled_by(4, row => (rest.row_number_at(row), rest.follows_skipped_rows(row)))
     == [(2, false), (3, false), (6, true), (7, false)]
 }
 

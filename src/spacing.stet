@@ -20,11 +20,11 @@ fn Divider.divides(self, line: [u8]) -> Bool {
 
     if not is_mark(byte) { continue }
     if previous is some(left) {
-      gap = line[left + 1..at]
+      between = line[left + 1..at]
       fits = match self {
-        :nothing => gap.is_empty()
-        :space => gap is [' ']
-        :tab => gap.count(blank => blank == '\t') == 1
+        :nothing => between.is_empty()
+        :space => between is [' ']
+        :tab => between.count(blank => blank == '\t') == 1
       }
 
       prove are_successive(line, left, at) and fits == lies_between(self, line, left, at)

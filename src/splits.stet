@@ -4,11 +4,11 @@
 part proofs/splits
 
 // Add one to each quota, and multiply those.
-pub spec fn number_of(quotas: [Int]) -> Int {
+pub spec fn count_for(quotas: [Int]) -> Int {
   claim result >= 1
 
   quota = quotas.first() else return 1
-  (max(quota, 0) + 1) * number_of(quotas[1..])
+  (max(quota, 0) + 1) * count_for(quotas[1..])
 }
 
 pub spec fn numbered(index: Int, quotas: [Int]) -> [Int] {
@@ -25,14 +25,14 @@ pub spec fn one_fewer_in(split: [Int], zone: Int) -> [Int] {
 // Returns how many splits there are, or none if that's too many for an Int.
 pub fn count(quotas: [Size]) -> Int? {
   claim if result is some(splits) {
-    splits == number_of(quotas)
+    splits == count_for(quotas)
   } else {
-    number_of(quotas) > Int.max_value()
+    count_for(quotas) > Int.max_value()
   }
 
   var splits = 1
   for at, quota in reverse quotas {
-    invariant splits == number_of(quotas[at..])
+    invariant splits == count_for(quotas[at..])
 
     splits = try splits.checked_mul(quota + 1)
   }
@@ -44,7 +44,7 @@ pub fn count(quotas: [Size]) -> Int? {
 pub data Wheel { step: Int where it > 0, quota: Size }
 
 pub spec fn Wheel.is_of(self, quotas: [Int], zone: Int) -> Bool {
-  0 <= zone < quotas.size and @step == number_of(quotas[..zone]) and @quota == quotas[zone]
+  0 <= zone < quotas.size and @step == count_for(quotas[..zone]) and @quota == quotas[zone]
 }
 
 pub fn wheel(quotas: [Size], zone: Size) -> Wheel {

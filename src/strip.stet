@@ -2,7 +2,7 @@
 // that direction just when they're next to each other in the strip.
 import ./field { Field, Plot, Zone, no_zone, zone_count }
 import ./placements {
-  by_zone, ends_stressed, has_same_gaps, has_zones, in_zone, markings, observed_by_zone,
+  by_zone, ends_stressed, has_same_unobserved, has_zones, in_zone, markings, observed_by_zone,
   observed_in, pairs_in, stressed_in,
 }
 
@@ -20,7 +20,7 @@ spec fn pairs_with_left(field: Field, row: Int, column: Int) -> Bool {
 pub spec fn pairs_with_above(field: Field, row: Int, column: Int) -> Bool {
   field.is_stressed(row, column)
     and field.is_stressed(row - 1, column)
-    and not field.has_gap_above(row)
+    and not field.has_skipped_above(row)
 }
 
 spec fn row_pairs(field: Field, row: Int) -> Int {
@@ -39,12 +39,12 @@ pub spec fn grid_pairs(field: Field, direction: Direction) -> Int {
   }
 }
 
-// A column of the field, with a gap wherever rows were skipped.
-spec fn broken<T: Exact>(column: [T], field: Field, gap: T) -> [T] {
+// A column of the field, with a break wherever rows were skipped.
+spec fn broken<T: Exact>(column: [T], field: Field, at_break: T) -> [T] {
   last = column.last() else return []
   row = column.size - 1
-  above = broken(column[..row], field, gap)
-  if field.has_gap_above(row) { above + [gap] + [last] } else { above + [last] }
+  above = broken(column[..row], field, at_break)
+  if field.has_skipped_above(row) { above + [at_break] + [last] } else { above + [last] }
 }
 
 spec fn plots_down(field: Field, column: Int) -> [Plot] {
@@ -63,12 +63,13 @@ spec fn lines_of(field: Field, direction: Direction) -> [List<Plot>] {
   }
 }
 
-spec fn with_gaps<T: Exact>(lines: [List<T>], gap: T) -> [T] {
+// The lines end to end, with a break after each.
+spec fn joined<T: Exact>(lines: [List<T>], at_break: T) -> [T] {
   last = lines.last() else return []
-  with_gaps(lines[..lines.size - 1], gap) + last + [gap]
+  joined(lines[..lines.size - 1], at_break) + last + [at_break]
 }
 
-spec fn laid_out(lines: [List<Plot>]) -> [Plot] { with_gaps(lines, :unobserved) }
+spec fn laid_out(lines: [List<Plot>]) -> [Plot] { joined(lines, :unobserved) }
 
 pub spec fn plots_laid_out(field: Field, direction: Direction) -> [Plot] {
   laid_out(lines_of(field, direction))
@@ -84,7 +85,7 @@ spec fn zone_lines(field: Field, direction: Direction) -> [List<Int>] {
 }
 
 pub spec fn zones_laid_out(field: Field, direction: Direction) -> [Int] {
-  with_gaps(zone_lines(field, direction), no_zone)
+  joined(zone_lines(field, direction), no_zone)
 }
 
 fn Strip.add_plot(edit self, field: Field, row: Size, column: Size) {
@@ -117,7 +118,7 @@ fn Strip.add_column(edit self, field: Field, column: Size) {
     invariant @plots == old @plots + broken(plots_down(field, column)[..row], field, :unobserved)
     invariant @zones == old @zones + broken<Int>(zones_down(field, column)[..row], field, no_zone)
 
-    if field.follows_gap(row) { @add_break() }
+    if field.follows_skipped_rows(row) { @add_break() }
     @add_plot(field, row, column)
   }
 }
@@ -140,7 +141,7 @@ pub fn of(field: Field, direction: Direction) -> Strip {
   var strip = Strip {}
   for line in 0..line_count {
     invariant strip.plots == laid_out(lines_of(field, direction)[..line])
-    invariant strip.zones == with_gaps(zone_lines(field, direction)[..line], no_zone)
+    invariant strip.zones == joined(zone_lines(field, direction)[..line], no_zone)
 
     match direction {
       :along => strip.add_row(field, line)
@@ -160,7 +161,7 @@ spec fn is_placement_on(other: Field, field: Field) -> Bool {
   other.width == field.width
     and other.rows.size == field.rows.size
     and other.skipped == field.skipped
-    and every row in 0..field.rows.size { has_same_gaps(other.rows[row], field.rows[row]) }
+    and every row in 0..field.rows.size { has_same_unobserved(other.rows[row], field.rows[row]) }
 }
 
 // The odds count the markings of the surveyed field's strip. Each placement on the grid is one of
@@ -189,7 +190,7 @@ pub proof fn placements_are_counted_as_on_the_grid(
     zones_have_their_grid_plots(other, direction)
   }
 
-  lines_keep_their_gaps(field, other, direction)
+  lines_keep_their_unobserved(field, other, direction)
   laying_out_keeps_places(lines_of(other, direction), lines_of(field, direction))
   placements.each_marking_is_listed_once(surveyed, placed)
   has_the_grid_plots(other, direction)

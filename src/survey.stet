@@ -1,10 +1,10 @@
 // Reads the map of a survey as a field.
 import ./field { Field, Plot }
 import ./grid
-import ./map_format { is_first_fault, is_well_formed, plot_of, plots_on }
+import ./map_format { is_first_fault, is_well_formed, plot_of_mark, plots_on }
 
 fn plot_marked(mark: Char) -> Plot {
-  claim result == plot_of(mark)
+  claim result == plot_of_mark(mark)
 
   Plot.all.first_where(plot => plot.mark == mark) else panic("the grid has only a survey's marks")
 }

@@ -1,7 +1,7 @@
 // Reads the map of the zones that were known before the survey, and fits it to the field.
 import ./field { Field, Zone, no_zone }
 import ./grid { MapError }
-import ./map_format { fits, is_true_of_zones, zone_of, zones_on }
+import ./map_format { fits, is_true_of_zones, zone_of_mark, zones_on }
 import ./splits
 
 const max_splits = 20_000
@@ -27,13 +27,13 @@ pub fn ZoneError.message(self) -> Text {
 }
 
 fn zone_marked(mark: Char) -> Zone {
-  claim result == zone_of(mark)
+  claim result == zone_of_mark(mark)
 
   if mark is 'A'..='Z' { Int(mark) - 'A' + 1 } else { no_zone }
 }
 
 pub fn mark_of(zone: Zone) -> Char {
-  claim zone_of(result) == zone and result is 'A'..='Z' | '?'
+  claim zone_of_mark(result) == zone and result is 'A'..='Z' | '?'
 
   if zone == no_zone { '?' } else { Char(u8('A' + zone - 1)) }
 }
@@ -70,7 +70,7 @@ pub fn add(take surveyed: Field, map: Str) -> Field {
 
 // The sweep's time and memory grow with the number of splits.
 pub fn are_too_much(zoned: Field) -> Bool {
-  claim result == (splits.number_of(zoned.by_zone(:stressed)) > 20_000)
+  claim result == (splits.count_for(zoned.by_zone(:stressed)) > 20_000)
 
   count = splits.count(zoned.count_by_zone(:stressed)) else return true
   count > max_splits

@@ -115,7 +115,7 @@ proof fn other_zones_are_empty(field: Field, zone: Int) {
 
   claim every other in 0..zone_count {
     other == zone
-      or field.number_in(other, :healthy) == 0 and field.number_in(other, :stressed) == 0
+      or field.count_in_zone(other, :healthy) == 0 and field.count_in_zone(other, :stressed) == 0
   }
 }
 

@@ -73,7 +73,9 @@ proof fn pairs_by_index(line: [Plot], is_pair: fn(Int) -> Bool) {
 proof fn broken_pairs_by_index(column: [Plot], field: Field, is_pair: fn(Int) -> Bool) {
   require every at in 1..column.size {
     is_pair(at)
-      == (column[at - 1] == :stressed and column[at] == :stressed and not field.has_gap_above(at))
+      == (column[at - 1] == :stressed
+        and column[at] == :stressed
+        and not field.has_skipped_above(at))
   }
 
   claim pairs_in(broken(column, field, :unobserved)) == range_list(1, column.size).count(is_pair)
@@ -106,17 +108,18 @@ proof fn has_the_grid_pairs(field: Field, direction: Direction) {
   lines_have_the_grid_pairs(field, direction)
 }
 
-spec fn have_same_gaps(first: [List<Plot>], second: [List<Plot>]) -> Bool {
-  first.size == second.size and every at in 0..first.size { has_same_gaps(first[at], second[at]) }
+spec fn have_same_unobserved(first: [List<Plot>], second: [List<Plot>]) -> Bool {
+  first.size == second.size
+    and every at in 0..first.size { has_same_unobserved(first[at], second[at]) }
 }
 
 proof fn breaking_keeps_places(first: [Plot], second: [Plot], field: Field, other: Field) {
   spec placed = broken(first, other, :unobserved)
   spec surveyed = broken(second, field, :unobserved)
 
-  require has_same_gaps(first, second), is_placement_on(other, field)
+  require has_same_unobserved(first, second), is_placement_on(other, field)
 
-  claim has_same_gaps(placed, surveyed)
+  claim has_same_unobserved(placed, surveyed)
   claim if placed == surveyed { first == second }
 
   if first.size > 0 {
@@ -145,16 +148,16 @@ proof fn zones_ignore_the_plots(field: Field, other: Field, direction: Direction
   }
 }
 
-proof fn lines_keep_their_gaps(field: Field, other: Field, direction: Direction) {
+proof fn lines_keep_their_unobserved(field: Field, other: Field, direction: Direction) {
   require is_placement_on(other, field)
-  claim have_same_gaps(lines_of(other, direction), lines_of(field, direction))
+  claim have_same_unobserved(lines_of(other, direction), lines_of(field, direction))
   claim if lines_of(other, direction) == lines_of(field, direction) { other.rows == field.rows }
 
   if direction == :across {
     placed = lines_of(other, direction)
     surveyed = lines_of(field, direction)
     prove every at in 0..field.width {
-      has_same_gaps(placed[at], surveyed[at])
+      has_same_unobserved(placed[at], surveyed[at])
         and if placed[at] == surveyed[at] { plots_down(other, at) == plots_down(field, at) }
     } by {
       breaking_keeps_places(plots_down(other, at), plots_down(field, at), field, other)
@@ -163,8 +166,8 @@ proof fn lines_keep_their_gaps(field: Field, other: Field, direction: Direction)
 }
 
 proof fn laying_out_keeps_places(first: [List<Plot>], second: [List<Plot>]) {
-  require have_same_gaps(first, second)
-  claim has_same_gaps(laid_out(first), laid_out(second))
+  require have_same_unobserved(first, second)
+  claim has_same_unobserved(laid_out(first), laid_out(second))
   claim if laid_out(first) == laid_out(second) { first == second }
 
   if first.size > 0 {
@@ -223,7 +226,7 @@ proof fn breaking_keeps_zones(
     plots = broken(column[..last], field, :unobserved)
     zoned = broken(zones[..last], field, no_zone)
     breaking_keeps_zones(column[..last], zones[..last], field, zone, kind, is_one)
-    if field.has_gap_above(last) {
+    if field.has_skipped_above(last) {
       zones_add_up(plots, [:unobserved], zoned, [no_zone], zone, kind)
       zones_add_up(
         plots + [:unobserved],
@@ -251,21 +254,21 @@ proof fn laying_out_keeps_zones(
     zones[at].size == lines[at].size and in_line(at) == in_zone(lines[at], zones[at], zone, kind)
   }
 
-  claim with_gaps(zones, no_zone).size == laid_out(lines).size
-  claim in_zone(laid_out(lines), with_gaps(zones, no_zone), zone, kind)
+  claim joined(zones, no_zone).size == laid_out(lines).size
+  claim in_zone(laid_out(lines), joined(zones, no_zone), zone, kind)
     == range_list(0, lines.size).sum(in_line)
 
   if lines.size > 0 {
     last = lines.size - 1
     plots = laid_out(lines[..last])
-    zoned = with_gaps(zones[..last], no_zone)
+    zoned = joined(zones[..last], no_zone)
     laying_out_keeps_zones(lines[..last], zones[..last], zone, kind, in_line)
     zones_add_up(plots, lines[last], zoned, zones[last], zone, kind)
     zones_add_up(plots + lines[last], [:unobserved], zoned + zones[last], [no_zone], zone, kind)
   }
 }
 
-spec fn number_in_column(field: Field, column: Int, zone: Int, kind: Plot) -> Int {
+spec fn count_in_column(field: Field, column: Int, zone: Int, kind: Plot) -> Int {
   range_list(0, field.rows.size).count(row => field.has_at(row, column, zone, kind))
 }
 
@@ -273,22 +276,22 @@ proof fn zone_has_its_grid_plots(field: Field, direction: Direction, zone: Int, 
   require kind != :unobserved
   claim zones_laid_out(field, direction).size == plots_laid_out(field, direction).size
   claim in_zone(plots_laid_out(field, direction), zones_laid_out(field, direction), zone, kind)
-    == field.number_in(zone, kind)
+    == field.count_in_zone(zone, kind)
 
   lines = lines_of(field, direction)
   zones = zone_lines(field, direction)
   if direction == :along {
     prove every row in 0..lines.size {
-      in_zone(lines[row], zones[row], zone, kind) == field.number_in_row(row, zone, kind)
+      in_zone(lines[row], zones[row], zone, kind) == field.count_in_row(row, zone, kind)
     } by {
       in_zone_by_index(lines[row], zones[row], zone, kind, at => field.has_at(row, at, zone, kind))
     }
 
-    laying_out_keeps_zones(lines, zones, zone, kind, row => field.number_in_row(row, zone, kind))
+    laying_out_keeps_zones(lines, zones, zone, kind, row => field.count_in_row(row, zone, kind))
   } else {
     prove every at in 0..lines.size {
       zones[at].size == lines[at].size
-        and in_zone(lines[at], zones[at], zone, kind) == number_in_column(field, at, zone, kind)
+        and in_zone(lines[at], zones[at], zone, kind) == count_in_column(field, at, zone, kind)
     } by {
       breaking_keeps_zones(
         plots_down(field, at),
@@ -300,13 +303,13 @@ proof fn zone_has_its_grid_plots(field: Field, direction: Direction, zone: Int, 
       )
     }
 
-    laying_out_keeps_zones(lines, zones, zone, kind, at => number_in_column(field, at, zone, kind))
+    laying_out_keeps_zones(lines, zones, zone, kind, at => count_in_column(field, at, zone, kind))
     sum_by_rows_or_columns(
       range_list(0, field.rows.size),
       range_list(0, field.width),
       (row, at) => Int(field.has_at(row, at, zone, kind)),
-      row => field.number_in_row(row, zone, kind),
-      at => number_in_column(field, at, zone, kind),
+      row => field.count_in_row(row, zone, kind),
+      at => count_in_column(field, at, zone, kind),
     )
   }
 }
@@ -320,8 +323,8 @@ proof fn zones_have_their_grid_plots(field: Field, direction: Direction) {
 
   zone_has_its_grid_plots(field, direction, no_zone, :stressed)
   prove every zone in 0..zone_count {
-    in_zone(plots, zones, zone, :stressed) == field.number_in(zone, :stressed)
-      and in_zone(plots, zones, zone, :healthy) == field.number_in(zone, :healthy)
+    in_zone(plots, zones, zone, :stressed) == field.count_in_zone(zone, :stressed)
+      and in_zone(plots, zones, zone, :healthy) == field.count_in_zone(zone, :healthy)
   } by {
     zone_has_its_grid_plots(field, direction, zone, :stressed)
     zone_has_its_grid_plots(field, direction, zone, :healthy)
@@ -343,22 +346,22 @@ pub proof fn has_the_grid_plots(field: Field, direction: Direction) {
   prove every at in 0..field.width {
     every zone in zone_lines(field, :across)[at] { 0 <= zone < zone_count }
   } by {
-    breaks_are_zones(zones_down(field, at), field)
+    breaking_adds_only_zones(zones_down(field, at), field)
   }
 
-  gaps_are_zones(zone_lines(field, direction))
+  joining_adds_only_zones(zone_lines(field, direction))
 }
 
-proof fn breaks_are_zones(column: [Int], field: Field) {
+proof fn breaking_adds_only_zones(column: [Int], field: Field) {
   require every zone in column { 0 <= zone < zone_count }
   claim every zone in broken(column, field, no_zone) { 0 <= zone < zone_count }
 
-  if column.size > 0 { breaks_are_zones(column[..column.size - 1], field) }
+  if column.size > 0 { breaking_adds_only_zones(column[..column.size - 1], field) }
 }
 
-proof fn gaps_are_zones(lines: [List<Int>]) {
+proof fn joining_adds_only_zones(lines: [List<Int>]) {
   require every line in lines, zone in line { 0 <= zone < zone_count }
-  claim every zone in with_gaps(lines, no_zone) { 0 <= zone < zone_count }
+  claim every zone in joined(lines, no_zone) { 0 <= zone < zone_count }
 
-  if lines.size > 0 { gaps_are_zones(lines[..lines.size - 1]) }
+  if lines.size > 0 { joining_adds_only_zones(lines[..lines.size - 1]) }
 }
