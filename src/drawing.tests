@@ -1,7 +1,6 @@
 import ./field
+import ./helpers { without }
 import ./model
-import ./row_list { RowList }
-import ./skipping
 import ./survey
 
 test "stressed neighbors are linked, but not through an unobserved plot" {
@@ -66,10 +65,6 @@ test "the zone map is numbered and spaced like the marked map, with nothing betw
 test "zones never change the marked map" (small: model.SmallField, drawn: model.SmallZones) {
   surveyed = small.field()
   expect marked_map(zones.add(surveyed, drawn.map_for(surveyed))) == marked_map(surveyed)
-}
-
-fn without(whole: Field, written: Str) -> Field {
-  skipping.drop_rows(whole, RowList.read(written) else panic("the test's list is valid"))
 }
 
 test "skipped rows aren't drawn, and nothing is linked across them" {

@@ -1,3 +1,4 @@
+import ./helpers { short_texts, written_rows }
 import ./survey
 
 test "a malformed map is refused" {
@@ -68,16 +69,12 @@ fn marks_by_row(map: Str) -> List<Text>? {
 
 fn parsed_marks(map: Str) -> List<Text>? {
   surveyed = survey.parse(map) catch _ { return none }
-  surveyed.rows.map(row => row.map(plot => "{plot.mark}").join(""))
+  written_rows(surveyed)
 }
 
 test "every short text is read or refused as a second reading has it" {
-  pieces = ["#", "?", "....", " ", "\n", "\r", "x"]
-  for size in 0..=6 {
-    for choice in 0..pieces.size.pow(size) {
-      map = List.filled_by(size, at => pieces[choice / pieces.size.pow(at) % pieces.size]).join("")
-      expect (map, parsed_marks(map)) == (map, marks_by_row(map))
-    }
+  for map in short_texts(["#", "?", "....", " ", "\n", "\r", "x"], most: 6) {
+    expect (map, parsed_marks(map)) == (map, marks_by_row(map))
   }
 }
 
@@ -89,19 +86,15 @@ fn first_empty_row(map: Str) -> Int? {
 }
 
 test "every short text is refused for an empty row just where a second reading finds one" {
-  pieces = ["#", " ", "\t", "\n", "\r\n"]
-  for size in 0..=7 {
-    for choice in 0..pieces.size.pow(size) {
-      map = List.filled_by(size, at => pieces[choice / pieces.size.pow(at) % pieces.size]).join("")
-      named: Int? = {
-        _ = survey.parse(map)
-        none
-      } catch e {
-        if e is :empty_row(line) { line } else { none }
-      }
-
-      expect (map, named) == (map, first_empty_row(map))
+  for map in short_texts(["#", " ", "\t", "\n", "\r\n"], most: 7) {
+    named: Int? = {
+      _ = survey.parse(map)
+      none
+    } catch e {
+      if e is :empty_row(line) { line } else { none }
     }
+
+    expect (map, named) == (map, first_empty_row(map))
   }
 }
 
@@ -173,11 +166,7 @@ fn outcome(map: Str, kind: MapKind) -> Text {
 }
 
 test "every short zone map is read or refused just as a survey's map of that shape is" {
-  pieces = ["#", "?", "####", " ", "\t", "\n", "\r"]
-  for size in 0..=6 {
-    for choice in 0..pieces.size.pow(size) {
-      map = List.filled_by(size, at => pieces[choice / pieces.size.pow(at) % pieces.size]).join("")
-      expect (map, outcome(map.replace("#", "K"), :zones)) == (map, outcome(map, :survey))
-    }
+  for map in short_texts(["#", "?", "####", " ", "\t", "\n", "\r"], most: 6) {
+    expect (map, outcome(map.replace("#", "K"), :zones)) == (map, outcome(map, :survey))
   }
 }

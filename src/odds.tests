@@ -1,14 +1,10 @@
+import ./helpers { SkipCase, skip_case, valid_threshold }
 import ./model
-import ./skipping
 import ./survey
 import ./zones
 
-fn threshold(written: Str) -> Threshold {
-  Threshold.read(written) else panic("the test's threshold is valid")
-}
-
 fn verdict(map: Str, direction: Direction, written: Str) -> Text {
-  odds = of(survey.parse(map), direction, threshold(written))
+  odds = of(survey.parse(map), direction, valid_threshold(written))
   "{odds.as_clustered}/{odds.total} {odds.is_clustered}"
 }
 
@@ -43,7 +39,7 @@ test "the odds and the verdict agree with trying every placement" (
   tried = model.pairs_of_each_placement(surveyed, direction)
   as_clustered = tried.count(made => made >= pairs)
 
-  odds = of(surveyed, direction, threshold("{percent}/100"))
+  odds = of(surveyed, direction, valid_threshold("{percent}/100"))
   expect odds.pairs == pairs
   expect "{odds.as_clustered}/{odds.total}" == "{as_clustered}/{tried.size}"
   expect odds.is_clustered == (100 * as_clustered <= percent * tried.size)
@@ -55,17 +51,17 @@ test "zones never change the pairs found, and a single one doesn't change the od
   direction: Direction,
 ) {
   surveyed = small.field()
-  plain = of(surveyed, direction, threshold("0.3"))
-  expect of(zones.add(surveyed, drawn.map_for(surveyed)), direction, threshold("0.3")).pairs
+  plain = of(surveyed, direction, valid_threshold("0.3"))
+  expect of(zones.add(surveyed, drawn.map_for(surveyed)), direction, valid_threshold("0.3")).pairs
     == plain.pairs
 
   single = model.SmallZones { ..drawn, variety: 0 }.map_for(surveyed)
-  expect of(zones.add(surveyed, single), direction, threshold("0.3")) == plain
+  expect of(zones.add(surveyed, single), direction, valid_threshold("0.3")) == plain
 }
 
 test "zones that are drawn around the stressed plots explain any patch away" {
   zoned = zones.add(survey.parse("####\n....\n...."), "AAAA\nBBBB\nBBBB")
-  odds = of(zoned, :along, threshold("0.999999"))
+  odds = of(zoned, :along, valid_threshold("0.999999"))
   expect "{odds.pairs}: {odds.as_clustered}/{odds.total} {odds.is_clustered}" == "3: 1/1 false"
 }
 
@@ -75,13 +71,11 @@ test "with rows skipped, the counts agree with trying every placement on the oth
   skips: model.SmallSkips,
   direction: Direction,
 ) {
-  var whole = small.field()
-  if drawn is some(letters) { whole = zones.add(whole, letters.map_for(whole)) }
-  list = skips.list_for(whole) else return
+  SkipCase { whole, rest, .. } = skip_case(small, drawn, skips) else return
   blanked = skips.blanked(whole)
   tried = model.pairs_of_each_placement(blanked, direction)
 
-  odds = of(skipping.drop_rows(whole, list), direction, threshold("0.3"))
+  odds = of(rest, direction, valid_threshold("0.3"))
   expect odds.pairs
     == model.pairs_among(model.positions(blanked, plot => plot == :stressed), direction)
   expect "{odds.total}" == "{tried.size}"

@@ -1,11 +1,10 @@
 import ./field { Plot }
+import ./helpers { SkipCase, skip_case, valid_threshold, written_rows }
 import ./model
-import ./skipping
 import ./survey
 
 fn report(map: Str, written: Str, with_counts: Bool = false) -> Text {
-  threshold = Threshold.read(written) else panic("the test's threshold is valid")
-  of(survey.parse(map), threshold, with_counts)
+  of(survey.parse(map), valid_threshold(written), with_counts)
 }
 
 test "the verdicts stand beside the map, and the exact odds below it" {
@@ -113,7 +112,7 @@ fn check_direction(text: Str, surveyed: Field, direction: Direction, limit: (Int
 
 test "each verdict, chance and table is its own direction's" (small: model.SmallField) {
   surveyed = small.field()
-  map = surveyed.rows.map(row => row.map(plot => "{plot.mark}").join("")).join("\n")
+  map = written_rows(surveyed).join("\n")
   for limit in [(1, 20), (1, 5), (1, 2), (99, 100)] {
     text = report(map, "{limit.0}/{limit.1}", with_counts: true)
     for direction in Direction.all { check_direction(text, surveyed, direction, limit) }
@@ -128,8 +127,7 @@ test "the same holds for every field of two rows of three" {
 }
 
 fn zoned_report(map: Str, zone_map: Str, written: Str) -> Text {
-  threshold = Threshold.read(written) else panic("the test's threshold is valid")
-  of(zones.add(survey.parse(map), zone_map), threshold, with_counts: true)
+  of(zones.add(survey.parse(map), zone_map), valid_threshold(written), with_counts: true)
 }
 
 test "the same holds with zones, and each letter has its line" (
@@ -137,7 +135,7 @@ test "the same holds with zones, and each letter has its line" (
   drawn: model.SmallZones,
 ) {
   surveyed = small.field()
-  map = surveyed.rows.map(row => row.map(plot => "{plot.mark}").join("")).join("\n")
+  map = written_rows(surveyed).join("\n")
   zone_map = drawn.map_for(surveyed)
   text = zoned_report(map, zone_map, "1/3")
   for direction in Direction.all {
@@ -180,11 +178,8 @@ test "the same holds with rows skipped, and their plots aren't counted anywhere"
   drawn: model.SmallZones?,
   skips: model.SmallSkips,
 ) {
-  var whole = small.field()
-  if drawn is some(letters) { whole = zones.add(whole, letters.map_for(whole)) }
-  list = skips.list_for(whole) else return
-  threshold = Threshold.read("1/3") else panic("the test's threshold is valid")
-  text = of(skipping.drop_rows(whole, list), threshold, with_counts: true)
+  SkipCase { whole, list, rest } = skip_case(small, drawn, skips) else return
+  text = of(rest, valid_threshold("1/3"), with_counts: true)
   for direction in Direction.all {
     check_direction(text, skips.blanked(whole), direction, (1, 3))
   }

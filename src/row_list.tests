@@ -1,19 +1,19 @@
-fn list(written: Str) -> RowList { RowList.read(written) else panic("the test's list is valid") }
+import ./helpers { valid_list }
 
 test "a list has rows and ranges, which include both ends" {
-  expect list("1,11-12").others(12) == [2, 3, 4, 5, 6, 7, 8, 9, 10]
-  expect list("3-3").others(4) == [1, 2, 4]
-  expect list("1-4").others(4) == []
+  expect valid_list("1,11-12").others(12) == [2, 3, 4, 5, 6, 7, 8, 9, 10]
+  expect valid_list("3-3").others(4) == [1, 2, 4]
+  expect valid_list("1-4").others(4) == []
 }
 
 test "items may come in any order, and may overlap" {
-  expect list("5,1-2,2").others(5) == [3, 4]
-  expect list(each("2-6,3-4", "3-4,2-6", "2-6,2-3", "4-6,2-5,2-5")).others(7) == [1, 7]
+  expect valid_list("5,1-2,2").others(5) == [3, 4]
+  expect valid_list(each("2-6,3-4", "3-4,2-6", "2-6,2-3", "4-6,2-5,2-5")).others(7) == [1, 7]
 }
 
 test "a list is shown as it was written" {
-  expect "{list("05,1-002,2")}" == "05,1-002,2"
-  expect list("05,1-002,2").others(5) == [3, 4]
+  expect "{valid_list("05,1-002,2")}" == "05,1-002,2"
+  expect valid_list("05,1-002,2").others(5) == [3, 4]
 }
 
 test "a list that's empty or malformed is refused" {
@@ -29,7 +29,7 @@ test "a 0 or a backward range is refused" {
 
 test "a row that the map doesn't have is named, however large it is" {
   row = each("4", "9223372036854775808", "18446744073709551617", "1" + "0".repeat(40))
-  _ = list(each("{row}", "1,2-{row},5")).others(3) catch e {
+  _ = valid_list(each("{row}", "1,2-{row},5")).others(3) catch e {
     expect "{e.row}" == row
     return
   }
@@ -47,5 +47,5 @@ test "the others are the rows that are in no range" (ends: List<(SmallRow, Small
   expected = List
     .filled_by(20, at => Size(at + 1))
     .filter(row => not ranges.any(((low, high)) => low <= row <= high))
-  expect list(written).others(20) == expected
+  expect valid_list(written).others(20) == expected
 }

@@ -1,10 +1,7 @@
+import ./helpers { SkipCase, skip_case, without }
 import ./model
 import ./survey
 import ./zones
-
-fn without(whole: Field, written: Str) -> Field {
-  drop_rows(whole, RowList.read(written) else panic("the test's list is valid"))
-}
 
 test "the other rows keep their plots, zones and numbers" {
   whole = zones.add(survey.parse("##\n#.\n??\n.?\n.."), "HH\nAB\n??\nC?\nHH")
@@ -30,8 +27,7 @@ test "nothing is left of what the skipped rows had" (
   drawn: model.SmallZones,
   skips: model.SmallSkips,
 ) {
-  whole = zones.add(small.field(), drawn.map_for(small.field()))
-  list = skips.list_for(whole) else return
+  SkipCase { whole, list, rest } = skip_case(small, drawn, skips) else return
   var rows = copy whole.rows, zoned = copy (whole.zones else panic("the field has zones"))
   for row in 0..rows.size {
     if not skips.is_skipped[row] { continue }
@@ -39,5 +35,5 @@ test "nothing is left of what the skipped rows had" (
     zoned[row] = List.filled(whole.width, 8)
   }
 
-  expect drop_rows(Field { ..whole, rows, zones: zoned }, list) == drop_rows(whole, list)
+  expect drop_rows(Field { ..whole, rows, zones: zoned }, list) == rest
 }

@@ -1,5 +1,4 @@
-import ./row_list { RowList }
-import ./skipping
+import ./helpers { without }
 import ./survey
 import ./zones
 
@@ -30,8 +29,7 @@ test "each plot's zone is laid out with it" {
 }
 
 test "the rows on either side of skipped ones aren't neighbors" {
-  list = RowList.read("2-3") else panic("the list is valid")
-  rest = skipping.drop_rows(zones.add(survey.parse("##\n".repeat(5)), "AB\nHH\nHH\nCD\nEF"), list)
+  rest = without(zones.add(survey.parse("##\n".repeat(5)), "AB\nHH\nHH\nCD\nEF"), "2-3")
   expect count_pairs(of(rest, :along).plots) == 3
   expect count_pairs(of(rest, :across).plots) == 2
   expect of(rest, :along).zones == [1, 2, 0, 3, 4, 0, 5, 6, 0]

@@ -1,4 +1,5 @@
 import ./field { Width }
+import ./helpers { written_rows }
 
 test "each mark is read as its kind of plot" {
   expect parse(".#?\n##.\n").rows
@@ -29,11 +30,11 @@ test "any field reads back from its map, however it's divided and indented" (
   indent: u8,
 ) {
   if plots.is_empty() { return }
-  rows = plots.map(row => copy row[..width])
+  surveyed = Field { width, rows: plots.map(row => copy row[..width]) }
   for divider in ["", " ", "\t", "  \t "] {
     for margin in ["", " ".repeat(indent)] {
-      map = rows.map(row => margin + row.map(plot => "{plot.mark}").join(divider)).join("\n")
-      expect parse(map) == Field { width, rows }
+      map = written_rows(surveyed, divider).map(row => margin + row).join("\n")
+      expect parse(map) == surveyed
     }
   }
 }

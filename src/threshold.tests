@@ -1,11 +1,12 @@
+import ./helpers { valid_threshold }
+
 fn as_fraction(written: Str) -> Text? {
   threshold = try Threshold.read(written)
   "{threshold.numerator}/{threshold.denominator}"
 }
 
 fn is_met(written: Str, part: u64, whole: u64) -> Bool {
-  threshold = Threshold.read(written) else panic("the test's threshold is valid")
-  threshold.is_met_by(Nat.from_u64(part), Nat.from_u64(whole))
+  valid_threshold(written).is_met_by(Nat.from_u64(part), Nat.from_u64(whole))
 }
 
 test "a threshold is a decimal or a fraction" {
