@@ -195,43 +195,8 @@ test "with zones, the odds and the counts keep each zone's stressed plots" with 
   with_tool(() => {
     map = "# # .\n# . .\n"
     zone_map = "A A A\nB B B\n"
-    stdout = """
-         1 2 3    Plots: 3 healthy, 3 stressed, 0 unobserved
-      1  #-# .    Threshold: 0.05 for each direction
-         |        Zones: 2
-      2  # . .
-                  Along rows: no clustering shown
-                    Stressed pairs: 1
-                    Chance of 1 or more: just under 0.6667
-
-                  Across rows: no clustering shown
-                    Stressed pairs: 1
-                    Chance of 1 or more: just under 0.6667
-
-      # stressed   . healthy   ? unobserved   - pair along a row   | pair across rows
-
-         1 2 3    Zone A: 1 healthy, 2 stressed, 0 unobserved
-      1  A A A    Zone B: 2 healthy, 1 stressed, 0 unobserved
-      2  B B B
-
-      Exact odds, among all placements that keep each zone's number of stressed plots:
-        Along rows, 1 or more pairs: 6 in 9
-        Across rows, 1 or more pairs: 6 in 9
-
-      Along rows:
-      Pairs  Placements
-          0           3
-          1           6  <- this field
-      Total           9
-
-      Across rows:
-      Pairs  Placements
-          0           3
-          1           6  <- this field
-      Total           9
-
-      """
-    expect run_zoned("--threshold 0.05 --counts", map, zone_map) == CommandResult { stdout }
+    expect run_zoned("--threshold 0.05 --counts", map, zone_map)
+      == printing("zones-with-counts.txt")
   })
 }
 
@@ -241,54 +206,7 @@ test "a wet end isn't taken for patches" with scenarios {
       + ". . . . . . . .\n. . . . . . # .\n. . . . . . . .\n. . . . . . . .\n"
       + ". . . . . . . .\n. . . . . . . .\n. # . . . . . .\n. . . . . . . .\n"
     zone_map = "WWWWWWWW\n".repeat(4) + "DDDDDDDD\n".repeat(8)
-    stdout = """
-          1 2 3 4 5 6 7 8    Plots: 82 healthy, 14 stressed, 0 unobserved
-       1  . . . . #-#-# .    Threshold: 0.05 for each direction
-                    | |      Zones: 2
-       2  . . . . . #-#-#
-                    |        Along rows: no clustering shown
-       3  #-# . . . # . .      Stressed pairs: 6
-            |       |          Chance of 6 or more: just under 0.09115
-       4  . # . . . #-# .
-                             Across rows: no clustering shown
-       5  . . . . . . . .      Stressed pairs: 5
-                               Chance of 5 or more: just under 0.1765
-       6  . . . . . . # .
-
-       7  . . . . . . . .
-
-       8  . . . . . . . .
-
-       9  . . . . . . . .
-
-      10  . . . . . . . .
-
-      11  . # . . . . . .
-
-      12  . . . . . . . .
-
-      # stressed   . healthy   ? unobserved   - pair along a row   | pair across rows
-
-          1 2 3 4 5 6 7 8    Zone D: 62 healthy, 2 stressed, 0 unobserved
-       1  W W W W W W W W    Zone W: 20 healthy, 12 stressed, 0 unobserved
-       2  W W W W W W W W
-       3  W W W W W W W W
-       4  W W W W W W W W
-       5  D D D D D D D D
-       6  D D D D D D D D
-       7  D D D D D D D D
-       8  D D D D D D D D
-       9  D D D D D D D D
-      10  D D D D D D D D
-      11  D D D D D D D D
-      12  D D D D D D D D
-
-      Exact odds, among all placements that keep each zone's number of stressed plots:
-        Along rows, 6 or more pairs: 41,489,943,264 in 455,198,365,440
-        Across rows, 5 or more pairs: 80,337,448,072 in 455,198,365,440
-
-      """
-    expect run_zoned("--threshold 0.05", map, zone_map) == CommandResult { stdout }
+    expect run_zoned("--threshold 0.05", map, zone_map) == printing("wet-end.txt")
   })
 }
 
@@ -296,34 +214,8 @@ test "the zones can come from standard input, and needn't touch or be observed" 
   with_tool(() => {
     write_file("map", ". # . .\n. # . ?\n. # ? .\n? . . .\n")
     zone_map = "A\tA\tA\tA\nB\tB\tB\t?\nA\tA\tA\tA\nC\tB\tB\tB\n"
-    stdout = """
-         1 2 3 4    Plots: 10 healthy, 3 stressed, 3 unobserved
-      1  . # . .    Threshold: 1/63 for each direction
-           |        Zones: 3
-      2  . # . ?
-           |        Along rows: no clustering shown
-      3  . # ? .      Stressed pairs: 0
-                      Chance of 0 or more: 1
-      4  ? . . .
-                    Across rows: CLUSTERED
-                      Stressed pairs: 2
-                      Chance of 2 or more: just under 0.01588
-
-      # stressed   . healthy   ? unobserved   - pair along a row   | pair across rows
-
-         1 2 3 4    Zone A: 5 healthy, 2 stressed, 1 unobserved
-      1  A A A A    Zone B: 5 healthy, 1 stressed, 0 unobserved
-      2  B B B ?    Zone C: 0 healthy, 0 stressed, 1 unobserved
-      3  A A A A
-      4  C B B B
-
-      Exact odds, among all placements that keep each zone's number of stressed plots:
-        Along rows, 0 or more pairs: 126 in 126
-        Across rows, 2 or more pairs: 2 in 126
-
-      """
     expect run_command("--threshold 1/63 --zones - map", input: zone_map)
-      == CommandResult { stdout }
+      == printing("scattered-zones.txt")
   })
 }
 
@@ -331,32 +223,7 @@ test "a single zone gives the odds that no zones do" with scenarios {
   with_tool(() => {
     map = "###.\n..?.\n....\n"
     zone_map = "ZZZZ\nZZZZ\nZZZZ\n"
-    stdout = """
-         1 2 3 4    Plots: 8 healthy, 3 stressed, 1 unobserved
-      1  #-#-# .    Threshold: 0.05 for each direction
-                    Zones: 1
-      2  . . ? .
-                    Along rows: CLUSTERED
-      3  . . . .      Stressed pairs: 2
-                      Chance of 2 or more: just under 0.02425
-
-                    Across rows: no clustering shown
-                      Stressed pairs: 0
-                      Chance of 0 or more: 1
-
-      # stressed   . healthy   ? unobserved   - pair along a row   | pair across rows
-
-         1 2 3 4    Zone Z: 8 healthy, 3 stressed, 1 unobserved
-      1  Z Z Z Z
-      2  Z Z Z Z
-      3  Z Z Z Z
-
-      Exact odds, among all placements that keep each zone's number of stressed plots:
-        Along rows, 2 or more pairs: 4 in 165
-        Across rows, 0 or more pairs: 165 in 165
-
-      """
-    expect run_zoned("--threshold 0.05", map, zone_map) == CommandResult { stdout }
+    expect run_zoned("--threshold 0.05", map, zone_map) == printing("single-zone.txt")
   })
 }
 
@@ -364,38 +231,7 @@ test "zones at the limit of 20,000 are counted, and their lines may outrun the m
   with_tool(() => {
     map = "##.#.#..\n##..##..\n.###.#..\n#.#.#.#.\n#.#..##.\n...#....\n"
     zone_map = "AAAAAAAA\nBBBBBBBB\nCCCCCCCC\nDDDDDDDD\nEEFFGGHH\nIIIIIIII\n"
-    stdout = """
-         1 2 3 4 5 6 7 8    Plots: 27 healthy, 21 stressed, 0 unobserved
-      1  #-# . # . # . .    Threshold: 0.05 for each direction
-         | |       |        Zones: 9
-      2  #-# . . #-# . .
-           |       |        Along rows: no clustering shown
-      3  . #-#-# . # . .      Stressed pairs: 6
-             |                Chance of 6 or more: just under 0.79
-      4  # . # . # . # .
-         |   |       |      Across rows: no clustering shown
-      5  # . # . . #-# .      Stressed pairs: 9
-                              Chance of 9 or more: 0.5
-      6  . . . # . . . .
-
-      # stressed   . healthy   ? unobserved   - pair along a row   | pair across rows
-
-         1 2 3 4 5 6 7 8    Zone A: 4 healthy, 4 stressed, 0 unobserved
-      1  A A A A A A A A    Zone B: 4 healthy, 4 stressed, 0 unobserved
-      2  B B B B B B B B    Zone C: 4 healthy, 4 stressed, 0 unobserved
-      3  C C C C C C C C    Zone D: 4 healthy, 4 stressed, 0 unobserved
-      4  D D D D D D D D    Zone E: 1 healthy, 1 stressed, 0 unobserved
-      5  E E F F G G H H    Zone F: 1 healthy, 1 stressed, 0 unobserved
-      6  I I I I I I I I    Zone G: 1 healthy, 1 stressed, 0 unobserved
-                            Zone H: 1 healthy, 1 stressed, 0 unobserved
-                            Zone I: 7 healthy, 1 stressed, 0 unobserved
-
-      Exact odds, among all placements that keep each zone's number of stressed plots:
-        Along rows, 6 or more pairs: 2,427,880,000 in 3,073,280,000
-        Across rows, 9 or more pairs: 1,536,640,000 in 3,073,280,000
-
-      """
-    expect run_zoned("--threshold 0.05", map, zone_map) == CommandResult { stdout }
+    expect run_zoned("--threshold 0.05", map, zone_map) == printing("zones-at-limit.txt")
   })
 }
 
@@ -476,76 +312,16 @@ test "the headlands are left out of the report" with scenarios {
     map = "######..\n#...#...\n........\n..#..?..\n......#.\n........\n"
       + ".##.....\n........\n.....#..\n#.......\n.#####..\n..######\n"
     write_file("map", map)
-    stdout = """
-          1 2 3 4 5 6 7 8    Plots: 63 healthy, 8 stressed, 1 unobserved
-       2  # . . . # . . .    Threshold: 0.05 for each direction
-                             Skipped rows: 1,11-12
-       3  . . . . . . . .
-                             Along rows: no clustering shown
-       4  . . # . . ? . .      Stressed pairs: 1
-                               Chance of 1 or more: just under 0.53
-       5  . . . . . . # .
-                             Across rows: no clustering shown
-       6  . . . . . . . .      Stressed pairs: 0
-                               Chance of 0 or more: 1
-       7  . #-# . . . . .
-
-       8  . . . . . . . .
-
-       9  . . . . . # . .
-
-      10  # . . . . . . .
-
-      # stressed   . healthy   ? unobserved   - pair along a row   | pair across rows
-
-      Exact odds, among all placements of the stressed plots on the observed ones:
-        Along rows, 1 or more pairs: 5,637,975,286 in 10,639,125,640
-        Across rows, 0 or more pairs: 10,639,125,640 in 10,639,125,640
-
-      """
-    expect run_command("-t 0.05 --skip-rows 1,11-12 map") == CommandResult { stdout }
+    expect run_command("-t 0.05 --skip-rows 1,11-12 map") == printing("headlands.txt")
   })
 }
 
 test "the last list is used, and its items may overlap and come in any order" with scenarios {
   with_tool(() => {
     map = "# ? #\n# # #\n# # .\n# . .\n? . #\n"
-    stdout = """
-         1 2 3    Plots: 3 healthy, 3 stressed, 0 unobserved
-      3  #-# .    Threshold: 1/2 for each direction
-         |        Skipped rows: 5,1-2,2
-      4  # . .
-                  Along rows: no clustering shown
-                    Stressed pairs: 1
-                    Chance of 1 or more: 0.7
-
-                  Across rows: no clustering shown
-                    Stressed pairs: 1
-                    Chance of 1 or more: 0.6
-
-      # stressed   . healthy   ? unobserved   - pair along a row   | pair across rows
-
-      Exact odds, among all placements of the stressed plots on the observed ones:
-        Along rows, 1 or more pairs: 14 in 20
-        Across rows, 1 or more pairs: 12 in 20
-
-      Along rows:
-      Pairs  Placements
-          0           6
-          1          12  <- this field
-          2           2
-      Total          20
-
-      Across rows:
-      Pairs  Placements
-          0           8
-          1          12  <- this field
-      Total          20
-
-      """
     earlier = each("9", "x")
     expect run_command("-t 1/2 --counts --skip-rows {earlier} --skip-rows 5,1-2,2 -", input: map)
-      == CommandResult { stdout }
+      == printing("overlapping-list.txt")
   })
 }
 
@@ -553,33 +329,8 @@ test "a letter that's only in skipped rows isn't a zone" with scenarios {
   with_tool(() => {
     map = "####\n##..\n.#.?\n...#\n#.##\n"
     zone_map = "HHHH\nWWWW\nWWDD\nDDDD\nDDDD\n"
-    stdout = """
-         1 2 3 4    Plots: 7 healthy, 4 stressed, 1 unobserved
-      2  #-# . .    Threshold: 0.1 for each direction
-           |        Zones: 2
-      3  . # . ?    Skipped rows: 1,5
-
-      4  . . . #    Along rows: no clustering shown
-                      Stressed pairs: 1
-                      Chance of 1 or more: 0.73
-
-                    Across rows: no clustering shown
-                      Stressed pairs: 1
-                      Chance of 1 or more: 0.58
-
-      # stressed   . healthy   ? unobserved   - pair along a row   | pair across rows
-
-         1 2 3 4    Zone D: 4 healthy, 1 stressed, 1 unobserved
-      2  W W W W    Zone W: 3 healthy, 3 stressed, 0 unobserved
-      3  W W D D
-      4  D D D D
-
-      Exact odds, among all placements that keep each zone's number of stressed plots:
-        Along rows, 1 or more pairs: 73 in 100
-        Across rows, 1 or more pairs: 58 in 100
-
-      """
-    expect run_zoned("-t 0.1 --skip-rows 1,5", map, zone_map) == CommandResult { stdout }
+    expect run_zoned("-t 0.1 --skip-rows 1,5", map, zone_map)
+      == printing("zone-only-in-skipped-rows.txt")
   })
 }
 
@@ -589,32 +340,8 @@ test "the limit of 20,000 goes by the stressed plots that remain" with scenarios
       + "........\n........\n........\n##......\n#.......\n"
     zone_map = "ABCDEFGH\nIJKLMNOP\nZZZZZZZZ\nZZZZZZZZ\nZZZZZZZZ\n"
       + "ZZZZZZZZ\nZZZZZZZZ\nZZZZZZZZ\nZZZZZZZZ\nZZZZZZZZ\n"
-    stdout = """
-         1 2 3 4 5 6 7 8    Plots: 14 healthy, 2 stressed, 0 unobserved
-      8  . . . . . . . .    Threshold: 0.05 for each direction
-                            Zones: 1
-      9  #-# . . . . . .    Skipped rows: 1-7,10
-
-                            Along rows: no clustering shown
-                              Stressed pairs: 1
-                              Chance of 1 or more: just under 0.1167
-
-                            Across rows: no clustering shown
-                              Stressed pairs: 0
-                              Chance of 0 or more: 1
-
-      # stressed   . healthy   ? unobserved   - pair along a row   | pair across rows
-
-         1 2 3 4 5 6 7 8    Zone Z: 14 healthy, 2 stressed, 0 unobserved
-      8  Z Z Z Z Z Z Z Z
-      9  Z Z Z Z Z Z Z Z
-
-      Exact odds, among all placements that keep each zone's number of stressed plots:
-        Along rows, 1 or more pairs: 14 in 120
-        Across rows, 0 or more pairs: 120 in 120
-
-      """
-    expect run_zoned("-t 0.05 --skip-rows 1-7,10", map, zone_map) == CommandResult { stdout }
+    expect run_zoned("-t 0.05 --skip-rows 1-7,10", map, zone_map)
+      == printing("limit-after-skipping.txt")
     expect run_zoned("-t 0.05 --skip-rows 3-7,10", map, zone_map).stderr
       .contains("too much to count")
     expect run_zoned("-t 0.05 --skip-rows 11", map, zone_map).exit_code == 2
@@ -634,41 +361,7 @@ test "a tramline isn't closed up to make a patch" with scenarios {
 test "the rows on either side of a skipped one aren't neighbors in any placement" with scenarios {
   with_tool(() => {
     write_file("map", "##\n..\n##\n..\n")
-    stdout = """
-         1 2    Plots: 2 healthy, 4 stressed, 0 unobserved
-      1  #-#    Threshold: 0.2 for each direction
-                Skipped rows: 2
-      3  #-#
-                Along rows: CLUSTERED
-      4  . .      Stressed pairs: 2
-                  Chance of 2 or more: 0.2
-
-                Across rows: no clustering shown
-                  Stressed pairs: 0
-                  Chance of 0 or more: 1
-
-      # stressed   . healthy   ? unobserved   - pair along a row   | pair across rows
-
-      Exact odds, among all placements of the stressed plots on the observed ones:
-        Along rows, 2 or more pairs: 3 in 15
-        Across rows, 0 or more pairs: 15 in 15
-
-      Along rows:
-      Pairs  Placements
-          0           0
-          1          12
-          2           3  <- this field
-      Total          15
-
-      Across rows:
-      Pairs  Placements
-          0           4  <- this field
-          1          10
-          2           1
-      Total          15
-
-      """
-    expect run_command("-t 0.2 --counts --skip-rows 2 map") == CommandResult { stdout }
+    expect run_command("-t 0.2 --counts --skip-rows 2 map") == printing("rows-beside-skipped.txt")
   })
 }
 
@@ -747,27 +440,7 @@ test "a spreadsheet's empty first row is refused, whether or not rows are skippe
 test "a headland that's written with ? is skipped, and the patch below it is found" with scenarios {
   with_tool(() => {
     write_file("map", "?\t?\t?\t?\n{below_headland}")
-    stdout = """
-         1 2 3 4    Plots: 12 healthy, 4 stressed, 0 unobserved
-      2  #-#-#-#    Threshold: 0.05 for each direction
-                    Skipped rows: 1
-      3  . . . .
-                    Along rows: CLUSTERED
-      4  . . . .      Stressed pairs: 3
-                      Chance of 3 or more: just under 0.002198
-      5  . . . .
-                    Across rows: no clustering shown
-                      Stressed pairs: 0
-                      Chance of 0 or more: 1
-
-      # stressed   . healthy   ? unobserved   - pair along a row   | pair across rows
-
-      Exact odds, among all placements of the stressed plots on the observed ones:
-        Along rows, 3 or more pairs: 4 in 1,820
-        Across rows, 0 or more pairs: 1,820 in 1,820
-
-      """
-    expect run_command("-t 0.05 --skip-rows 1 map") == CommandResult { stdout }
+    expect run_command("-t 0.05 --skip-rows 1 map") == printing("unobserved-headland.txt")
   })
 }
 
@@ -788,27 +461,7 @@ test "a zone map's empty first row is refused too" with scenarios {
 test "blank lines are ignored above the map if they have no tab, and below it" with scenarios {
   with_tool(() => {
     write_file("map", "\n  \n#\t#\t#\n#\t#\t.\n.\t.\t.\n.\t?\t.\n\t\t\n\t\t\n")
-    stdout = """
-         1 2 3    Plots: 6 healthy, 2 stressed, 1 unobserved
-      2  #-# .    Threshold: 0.05 for each direction
-                  Skipped rows: 1
-      3  . . .
-                  Along rows: no clustering shown
-      4  . ? .      Stressed pairs: 1
-                    Chance of 1 or more: just under 0.1429
-
-                  Across rows: no clustering shown
-                    Stressed pairs: 0
-                    Chance of 0 or more: 1
-
-      # stressed   . healthy   ? unobserved   - pair along a row   | pair across rows
-
-      Exact odds, among all placements of the stressed plots on the observed ones:
-        Along rows, 1 or more pairs: 4 in 28
-        Across rows, 0 or more pairs: 28 in 28
-
-      """
-    expect run_command("-t 0.05 --skip-rows 1 map") == CommandResult { stdout }
+    expect run_command("-t 0.05 --skip-rows 1 map") == printing("blank-lines-around.txt")
   })
 }
 
