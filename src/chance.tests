@@ -56,7 +56,7 @@ test "a chance is rounded up to four digits, and says so just when that changes 
 }
 
 // Generated chances are seldom exact, or next to an exact one.
-test "the same holds at each short decimal, and a hair to either side of it" {
+test "a chance is rounded up rightly at each short decimal, and a hair to either side of it" {
   hairs = Nat.from_u64(10).pow(30)
   digits = Nat.from_u64(each(1, 5, 10, 12, 625, 999, 1000, 1001, 9999, 10_001, 99_995))
   exact = digits.mul(hairs)

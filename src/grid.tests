@@ -39,8 +39,7 @@ test "of two faults in a map, the one that's met first in reading its rows is na
   expect survey.parse("#  #\n\n..") fails :blank_line(2)
 }
 
-// A second reading of the rule for spacing, in the owner's terms. Returns the number of the first
-// line that breaks it.
+// A second reading of the rule for spacing. Returns the number of the first line that breaks it.
 fn first_uneven_line(map: Str) -> Int? {
   var first_indent: Int? = none, first_way: Text? = none
   for index, line in map.replace("\r\n", "\n").split('\n').list() {

@@ -119,7 +119,7 @@ test "each verdict, chance and table is its own direction's" (small: model.Small
   }
 }
 
-test "the same holds for every field of two rows of three" {
+test "the report agrees with trying every placement, for every field of two rows of three" {
   marks = List.filled_by(6, _ => each(".", "#", "?")).join("")
   map = "{marks[..3]}\n{marks[3..]}"
   text = report(map, "1/3", with_counts: true)
@@ -130,7 +130,7 @@ fn zoned_report(map: Str, zone_map: Str, written: Str) -> Text {
   of(zones.add(survey.parse(map), zone_map), valid_threshold(written), with_counts: true)
 }
 
-test "the same holds with zones, and each letter has its line" (
+test "with zones, the report agrees with trying every placement, and each letter has its line" (
   small: model.SmallField,
   drawn: model.SmallZones,
 ) {
@@ -173,7 +173,7 @@ test "a field with nothing observed may have no zones at all" {
   )
 }
 
-test "the same holds with rows skipped, and their plots aren't counted anywhere" (
+test "with rows skipped, the report agrees with trying every placement, and omits their plots" (
   small: model.SmallField,
   drawn: model.SmallZones?,
   skips: model.SmallSkips,

@@ -46,7 +46,7 @@ test "the sweep agrees with trying every placement" (
   check_against_trying(small.field(), direction)
 }
 
-test "with zones, it agrees with trying every placement that keeps them" (
+test "with zones, the sweep agrees with trying every placement that keeps them" (
   small: model.SmallField,
   drawn: model.SmallZones,
   direction: strip.Direction,

@@ -20,7 +20,7 @@ test "a threshold is above 0 and below 1" {
   expect as_fraction(each("0", "0.0", "0/5", "1", "1.0", "1.5", "5", "10.5", "3/3", "1/0")) is none
 }
 
-test "anything else is refused" {
+test "a threshold that isn't a plain decimal or fraction is refused" {
   expect as_fraction(each("", ".", "0.", "-0.05", "0,05", "5%", "1e-3", "1/", "/2", "1/2/3"))
     is none
   expect as_fraction(each(" 0.05", "0.05\n", "00.5", "0.0.5", "+1/2", "1 /2", "0.5/2", "0.٥"))

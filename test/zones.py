@@ -14,7 +14,7 @@ from math import comb, prod
 
 
 def run(height, zone_of, stressed):
-    """The ticket allows a minute for 40 rows with four zones of ten stressed plots."""
+    """Allows a minute, the most that 40 rows with four zones of ten stressed plots may take."""
     marks = {(row, column): "." for row in range(height) for column in range(8)}
     for zone in sorted(set(zone_of.values()) - {"?"}):
         plots = [plot for plot in marks if zone_of[plot] == zone]
