@@ -31,12 +31,20 @@ Options is cli.Cli {
 }
 
 const bad_map: u8 = 1
+const too_much_to_count: u8 = 1
 const bad_option: u8 = 2
 const unreadable: u8 = 2
 const output_lost: u8 = 3
 
 fn report_error(exit_code: u8, message: Str) -> u8 {
   io.report(exit_code, "patches: {system.unquoted_line(message)}")
+}
+
+// The two files can have the same faults, so each message about the zones is labeled.
+fn report_zones_error(exit_code: u8, message: Str) -> u8 {
+  claim result == exit_code
+
+  report_error(exit_code, "zones: {message}")
 }
 
 // The map is well formed, and any zone map fits it.
@@ -67,7 +75,7 @@ spec fn is_too_much(surveyed: Field) -> Bool {
 
 // The field gets its report, unless it has zones that are too much to count.
 spec fn is_answer_for(field: Field, options: Options, exit_code: u8, printed: [u8]?) -> Bool {
-  if is_too_much(field) { return exit_code == bad_map and printed == "" }
+  if is_too_much(field) { return exit_code == too_much_to_count and printed == "" }
   exit_code == output_lost
     or exit_code == 0
       and printed is some(output)
@@ -95,8 +103,10 @@ fn answer(map: [u8], zone_map: [u8]?, options: Options) -> u8 {
   text = map.utf8() else return report_error(bad_map, "the map isn't UTF-8 text")
   var surveyed = survey.parse(text) catch e { return report_error(bad_map, e.message(:survey)) }
   if zone_map is some(bytes) {
-    letters = bytes.utf8() else return report_error(bad_map, "zones: the map isn't UTF-8 text")
-    surveyed = zones.add(surveyed, letters) catch e { return report_error(bad_map, e.message()) }
+    letters = bytes.utf8() else return report_zones_error(bad_map, "the map isn't UTF-8 text")
+    surveyed = zones.add(surveyed, letters) catch e {
+      return report_zones_error(bad_map, e.message())
+    }
   }
 
   spec whole = surveyed
@@ -108,7 +118,7 @@ fn answer(map: [u8], zone_map: [u8]?, options: Options) -> u8 {
   }
 
   if zone_map is not none and zones.are_too_much(surveyed) {
-    return report_error(bad_map, zones.too_much_message())
+    return report_zones_error(too_much_to_count, zones.too_much_message())
   }
 
   output = report.of(surveyed, options.threshold, with_counts: options.counts)
@@ -133,8 +143,9 @@ fn read_input(path: Path?) -> List<u8> {
   io.reader_or_stdin(path).read_all()
 }
 
-// A failed read doesn't say which options it found. A value that starts with a dash has to be
-// joined to its option, so until `--`, an argument with this name is the option itself.
+// When cli.read refuses the command line, it doesn't say which options it found, so they're
+// looked for here. A value that starts with a dash has to be joined to its option, so until
+// `--`, an argument with this name can only be the option.
 fn was_skip_rows_given() -> Bool {
   for argument in Env.args() {
     if argument == "--" { break }
@@ -147,11 +158,7 @@ fn was_skip_rows_given() -> Bool {
 // A list that has a space in it, or is left out, looks like the wrong number of maps.
 fn with_list_advice(error: cli.Error) -> cli.Error {
   if error.reason is not :too_few | :too_many or not was_skip_rows_given() { return error }
-  miscount: LogLine = "{error.reason.before}{error.name}{error.reason.behind}1"
-  cli.invalid(
-    "patches",
-    "{miscount}, and --skip-rows takes one list with no spaces, such as 1,11-12",
-  )
+  cli.invalid("patches", "{error}, and --skip-rows takes one list with no spaces, such as 1,11-12")
 }
 
 fn main() -> u8 {
@@ -189,6 +196,6 @@ fn main() -> u8 {
 
   map = read_input(options.map.path()) catch e { return report_error(unreadable, "{e}") }
   file = options.zones else return answer(map, none, options)
-  zone_map = read_input(file.path()) catch e { return report_error(unreadable, "zones: {e}") }
+  zone_map = read_input(file.path()) catch e { return report_zones_error(unreadable, "{e}") }
   answer(map, zone_map, options)
 }

@@ -329,6 +329,13 @@ test "a zone map that doesn't fit is refused" with scenarios {
   })
 }
 
+test "every refusal of a malformed zone map begins with the word zones" with scenarios {
+  with_tool(() => {
+    zone_map = each("AA\nAa", "A\tA\n\tA\tA", "AA\nAAAAAAAAA", "AA\n\nAA", "AA\nA A")
+    expect run_zoned("-t 0.05", "#.\n..", zone_map).stderr.starts_with("patches: zones: line 2: ")
+  })
+}
+
 test "a zone map's empty first row is refused" with scenarios {
   with_tool(() => {
     expect run_zoned("-t 0.05", "##.\n#..\n", "\t\t\nA\tA\tA\nB\tB\tB\n")

@@ -18,11 +18,11 @@ fn in_words(size: (Int, Int)) -> Text {
 
 pub fn ZoneError.message(self) -> Text {
   match self {
-    :malformed(fault) => "zones: {fault.message(:zones)}"
+    :malformed(fault) => fault.message(:zones)
     :wrong_size(zoned, surveyed) =>
-      "zones: the zone map is {in_words(zoned)}, but the field is {in_words(surveyed)}"
+      "the zone map is {in_words(zoned)}, but the field is {in_words(surveyed)}"
     :observed_without_zone(line, column) =>
-      "zones: line {line}: the plot in column {column} was observed, so it needs a letter and not ?"
+      "line {line}: the plot in column {column} was observed, so it needs a letter and not ?"
   }
 }
 
@@ -77,6 +77,6 @@ pub fn are_too_much(zoned: Field) -> Bool {
 }
 
 pub fn too_much_message() -> Text {
-  "zones: too much to count: adding one to each zone's number of stressed plots and multiplying "
+  "too much to count: adding one to each zone's number of stressed plots and multiplying "
     + "those gives over {max_splits.with_commas()}, so try merging zones"
 }

@@ -26,7 +26,7 @@ test "a malformed zone map is refused, with its line" {
     ("AA\n\nAA", "line 2: a blank line between rows"),
     ("AA\nA A", "line 2: uneven spacing"),
   )
-  expect refusal("#.\n..", zones).starts_with("zones: {message}")
+  expect refusal("#.\n..", zones).starts_with(message)
 }
 
 test "a zone map of another size is refused, with both sizes" {
@@ -38,7 +38,7 @@ test "a zone map of another size is refused, with both sizes" {
     ("AAA?\nBBB?", "2 rows by 4 columns"),
   )
   expect refusal("##.\n#..", zones)
-    == "zones: the zone map is {size}, but the field is 2 rows by 3 columns"
+    == "the zone map is {size}, but the field is 2 rows by 3 columns"
 }
 
 test "? is refused just for an observed plot, by its line in the file" (small: model.SmallField) {
