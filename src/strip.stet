@@ -187,7 +187,6 @@ pub proof fn placements_are_counted_as_on_the_grid(
     by_zone(placed, zones_laid_out(field, direction), :stressed) == other.by_zone(:stressed)
   } by {
     zones_ignore_the_plots(field, other, direction)
-    zones_have_their_grid_plots(other, direction)
   }
 
   lines_keep_their_unobserved(field, other, direction)

@@ -56,12 +56,7 @@ proof fn blank_line_has_blank_bytes(line: Str) {
   claim every byte in line.bytes { byte is ' ' | '\t' }
   decreases line.size
 
-  if line.size > 0 {
-    prove line.chars.remaining().size > 0 and line.chars.remaining()[0] is ' ' | '\t'
-    prove line[0] is ' ' | '\t'
-    prove line.chars.remaining()[1..] == line[1..].chars.remaining()
-    blank_line_has_blank_bytes(line[1..])
-  }
+  if line.size > 0 { blank_line_has_blank_bytes(line[1..]) }
 }
 
 proof fn blank_line_is_clean(line: Str, kind: MapKind) {
