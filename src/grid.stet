@@ -66,6 +66,7 @@ fn parse_marks(text: Str, line: Int, kind: MapKind) -> List<Char> {
   }
 
   var row = List<Char>()
+  row.reserve(min(text.trim().size, max_width))
   for mark in text.chars {
     invariant row + marks_of(_rest.chars.remaining()) == marks_on(text)
     invariant has_only_marks(text, kind) == every later in _rest.chars { is_allowed(later, kind) }
